@@ -1,0 +1,16 @@
+# Notes
+
+## Open questions
+SPEC.md is a short brief. These are the readings that were chosen, for the owner to confirm.
+- **Which curve?** The Universal Scalability Law, whose three parameters are one client's throughput, contention and coordination.
+- **What is a load?** A client count, in a closed test: each client sends a request, waits for the answer and pauses. A test that sends at a fixed rate, with no set number of clients, isn't covered.
+- **How closely must numbers agree?** Within 5%, unless the caller chooses otherwise.
+- **Is a run in which every request failed inconsistent?** No. If its numbers agree it's used, with a useful throughput of zero, since leaving it out would hide a collapse.
+
+## Rules that must always hold
+1. None of my runs goes missing. Each is either used, or excluded with a named inconsistency.
+2. A run is used only if its numbers can all be true, and an excluded run has no say in the conclusions.
+3. Failed requests never count as useful throughput.
+4. A peak outside the loads that I measured is labeled as extrapolation.
+5. No curve is fitted from fewer than three distinct loads, however often each was repeated.
+6. I'm told that a resource is the limit only if it was measured to be saturated.
