@@ -1,0 +1,72 @@
+// Decides whether the numbers of one run can all be true.
+
+import ./run { Run }
+
+// No real measurement comes near this, and products of numbers below it can't overflow.
+const largest_measurement = 1e18
+
+// How far apart two numbers that should be equal may be, as a fraction. 0.05 is 5%.
+pub type Tolerance = F64 where 0.0 < it < 1.0
+
+pub type Field =
+  | clients
+  | requests_per_second
+  | failures_per_second
+  | response_seconds
+  | pause_seconds
+  | failure_seconds
+  | in_progress
+
+pub data Mismatch { reported: F64, implied: F64 }
+
+// A reason to exclude a run.
+pub type Inconsistency =
+  // A number is negative, NaN or above 1e18, or there are no clients.
+  | bad_number(Field)
+  | more_failures_than_requests
+  // The client count isn't throughput multiplied by the sum of response time and pause.
+  | clients_mismatch(Mismatch)
+  // The work in progress isn't throughput multiplied by response time.
+  | in_progress_mismatch(Mismatch)
+
+// Lists what's wrong with a run. The identities are only tried on numbers that make sense alone.
+pub fn inconsistencies(run: Run, tolerance: Tolerance) -> List<Inconsistency> {
+  unusable = bad_numbers(run)
+  if not unusable.is_empty() { return unusable }
+  if run.failures_per_second > run.requests_per_second { return [:more_failures_than_requests] }
+  broken_identities(run, tolerance)
+}
+
+fn bad_numbers(run: Run) -> List<Inconsistency> {
+  var found = List<Inconsistency>()
+  if run.clients < 1 { found.push(:bad_number(:clients)) }
+  if is_bad(run.requests_per_second) { found.push(:bad_number(:requests_per_second)) }
+  if is_bad(run.failures_per_second) { found.push(:bad_number(:failures_per_second)) }
+  if is_bad(run.response_seconds) { found.push(:bad_number(:response_seconds)) }
+  if is_bad(run.pause_seconds) { found.push(:bad_number(:pause_seconds)) }
+  if run.failure_seconds is some(x) and is_bad(x) { found.push(:bad_number(:failure_seconds)) }
+  if run.in_progress is some(x) and is_bad(x) { found.push(:bad_number(:in_progress)) }
+  found
+}
+
+// This is written with `not` so that it's true of a NaN.
+fn is_bad(number: F64) -> Bool { not (0.0 <= number <= largest_measurement) }
+
+fn broken_identities(run: Run, tolerance: Tolerance) -> List<Inconsistency> {
+  var found = List<Inconsistency>()
+  if mismatch(F64(run.clients), run.implied_clients(), tolerance) is some(clients) {
+    found.push(:clients_mismatch(clients))
+  }
+
+  if run.in_progress is some(reported)
+      and mismatch(reported, run.implied_in_progress(), tolerance) is some(in_progress) {
+    found.push(:in_progress_mismatch(in_progress))
+  }
+
+  found
+}
+
+fn mismatch(reported: F64, implied: F64, tolerance: Tolerance) -> Mismatch? {
+  if (implied - reported).abs() <= tolerance * reported { return none }
+  Mismatch { reported, implied }
+}

@@ -1,0 +1,59 @@
+import ./samples { steady }
+
+fn audit(run: Run) -> List<Inconsistency> { inconsistencies(run, 0.05) }
+
+// 100 requests a second take 0.25 s each, so 25 clients are waiting and 75 are pausing.
+fn paused() -> Run {
+  Run { ..steady(100, 100.0), response_seconds: 0.25, pause_seconds: 0.75 }
+}
+
+expect audit(paused()) == []
+expect audit(Run { ..paused(), in_progress: 25.0 }) == []
+
+test "the client count has to agree to within the tolerance, on both sides" {
+  expect audit(Run { ..paused(), requests_per_second: each(95.1, 104.9) }) == []
+  expect audit(Run { ..paused(), requests_per_second: each(94.9, 105.1) }) is [:clients_mismatch(_)]
+  expect inconsistencies(Run { ..paused(), requests_per_second: 119.0 }, 0.2) == []
+}
+
+test "a forgotten pause leaves clients unaccounted for" {
+  expect audit(Run { ..paused(), pause_seconds: 0.0 })
+    == [:clients_mismatch(Mismatch { reported: 100.0, implied: 25.0 })]
+}
+
+test "a run that finished nothing can't account for its clients" {
+  expect audit(Run { ..paused(), requests_per_second: 0.0 }) is [:clients_mismatch(_)]
+}
+
+test "work in progress leaves out the clients that are pausing" {
+  expect audit(Run { ..paused(), in_progress: 100.0 })
+    == [:in_progress_mismatch(Mismatch { reported: 100.0, implied: 25.0 })]
+}
+
+test "each broken identity is named" {
+  expect audit(Run { ..paused(), response_seconds: 250.0, in_progress: 25.0 })
+    is [:clients_mismatch(_), :in_progress_mismatch(_)]
+}
+
+test "failed requests keep clients waiting too" {
+  expect audit(Run { ..paused(), failures_per_second: each(40.0, 100.0) }) == []
+  expect audit(Run { ..paused(), failures_per_second: 100.5 }) == [:more_failures_than_requests]
+}
+
+test "timeouts that a tool leaves out of its response time can be given apart" {
+  run = Run { ..steady(39, 100.0), failures_per_second: 10.0, response_seconds: 0.1 }
+  expect audit(run) is [:clients_mismatch(_)]
+  expect audit(Run { ..run, failure_seconds: 3.0, in_progress: 39.0 }) == []
+}
+
+test "a bad number is named by its field" {
+  bad = each(-1.0, F64.nan(), F64.infinity(), 1e19)
+  expect audit(Run { ..paused(), requests_per_second: bad }) == [:bad_number(:requests_per_second)]
+  expect audit(Run { ..paused(), failures_per_second: bad }) == [:bad_number(:failures_per_second)]
+  expect audit(Run { ..paused(), response_seconds: bad }) == [:bad_number(:response_seconds)]
+  expect audit(Run { ..paused(), pause_seconds: bad }) == [:bad_number(:pause_seconds)]
+  expect audit(Run { ..paused(), failure_seconds: bad }) == [:bad_number(:failure_seconds)]
+  expect audit(Run { ..paused(), in_progress: bad }) == [:bad_number(:in_progress)]
+}
+
+expect audit(Run { ..paused(), clients: each(0, -5) }) == [:bad_number(:clients)]

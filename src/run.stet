@@ -1,0 +1,36 @@
+// What an engineer supplies. The numbers have no ranges here, because a run with a bad one has to
+// get far enough to be excluded by name.
+
+// The averages of one load test at a steady load, in which each client sends a request, waits for
+// the answer and then pauses.
+pub data Run {
+  name: Text = "",
+  clients: Int,
+  // All the requests that finished, including those that failed.
+  requests_per_second: F64,
+  // This has no default, so that failures can't pass as successes by being forgotten.
+  failures_per_second: F64,
+  // The mean, and not a percentile. It's over all requests, unless failure_seconds is given.
+  response_seconds: F64,
+  // The mean time from an answer to the same client's next request.
+  pause_seconds: F64,
+  // The mean response time of failures, for a tool whose response_seconds covers only successes.
+  failure_seconds: F64? = none,
+  // The mean number of unanswered requests, if it was measured where the response time was.
+  in_progress: F64? = none,
+}
+
+// The requests that succeeded, per second.
+pub fn Run.useful_throughput(self) -> F64 { @requests_per_second - @failures_per_second }
+
+// The mean number of unanswered requests by Little's law, which is rate multiplied by time.
+// Failures count here, since a client waits for those too.
+pub fn Run.implied_in_progress(self) -> F64 {
+  failure_seconds = @failure_seconds else return @requests_per_second * @response_seconds
+  @useful_throughput() * @response_seconds + @failures_per_second * failure_seconds
+}
+
+// The number of clients by the same law, since each one is either waiting or pausing.
+pub fn Run.implied_clients(self) -> F64 {
+  @implied_in_progress() + @requests_per_second * @pause_seconds
+}

@@ -1,0 +1,14 @@
+// Runs for the tests to start from.
+
+import ./run { Run }
+
+// A run with no failures and no pause, whose response time is just what Little's law requires.
+pub fn steady(clients: Int, requests_per_second: F64) -> Run {
+  Run {
+    clients,
+    requests_per_second,
+    failures_per_second: 0.0,
+    response_seconds: F64(clients) / requests_per_second,
+    pause_seconds: 0.0,
+  }
+}
