@@ -8,6 +8,7 @@ import ./src/audit
 import ./src/run as input
 
 pub type Run = input.Run
+pub type Usage = input.Usage
 pub type Tolerance = audit.Tolerance
 pub type Inconsistency = audit.Inconsistency
 pub type Field = audit.Field

@@ -1,6 +1,6 @@
 // Decides whether the numbers of one run can all be true.
 
-import ./run { Run }
+import ./run { Run, Usage }
 
 // No real measurement comes near this, and products of numbers below it can't overflow.
 const largest_measurement = 1e18
@@ -16,21 +16,31 @@ pub type Field =
   | pause_seconds
   | failure_seconds
   | in_progress
+  | utilization(resource: Text)
+  | capacity(resource: Text)
 
 pub data Mismatch { reported: F64, implied: F64 }
 
 // A reason to exclude a run.
 pub type Inconsistency =
-  // A number is negative, NaN or above 1e18, or there are no clients.
+  // A number is negative, NaN or above 1e18, or a client count or a capacity is zero.
   | bad_number(Field)
   | more_failures_than_requests
   // The client count isn't throughput multiplied by the sum of response time and pause.
   | clients_mismatch(Mismatch)
   // The work in progress isn't throughput multiplied by response time.
   | in_progress_mismatch(Mismatch)
+  // A resource was busy for more than all of the time.
+  | over_capacity(Usage)
+  | repeated_resource(Text)
 
-// Lists what's wrong with a run. The identities are only tried on numbers that make sense alone.
+// Lists what's wrong with a run.
 pub fn inconsistencies(run: Run, tolerance: Tolerance) -> List<Inconsistency> {
+  in_traffic(run, tolerance) + in_resources(run.resources, tolerance)
+}
+
+// The identities are only tried on numbers that make sense alone.
+fn in_traffic(run: Run, tolerance: Tolerance) -> List<Inconsistency> {
   unusable = bad_numbers(run)
   if not unusable.is_empty() { return unusable }
   if run.failures_per_second > run.requests_per_second { return [:more_failures_than_requests] }
@@ -69,4 +79,25 @@ fn broken_identities(run: Run, tolerance: Tolerance) -> List<Inconsistency> {
 fn mismatch(reported: F64, implied: F64, tolerance: Tolerance) -> Mismatch? {
   if (implied - reported).abs() <= tolerance * reported { return none }
   Mismatch { reported, implied }
+}
+
+fn in_resources(resources: [Usage], tolerance: Tolerance) -> List<Inconsistency> {
+  var found = List<Inconsistency>(), seen = Set<Text>()
+  for usage in resources {
+    if seen.has(usage.resource) { found.push(:repeated_resource(usage.resource)) }
+    seen.add(usage.resource)
+
+    if is_bad(usage.capacity) or usage.capacity == 0.0 {
+      found.push(:bad_number(:capacity(usage.resource)))
+    }
+
+    if is_bad(usage.utilization) {
+      found.push(:bad_number(:utilization(usage.resource)))
+    } else if usage.utilization > 1.0 + tolerance {
+      // Monitors sample, so a resource that's flat out often reads a little over 100%.
+      found.push(:over_capacity(usage))
+    }
+  }
+
+  found
 }

@@ -1,4 +1,4 @@
-import ./samples { steady }
+import ./samples { steady, using }
 
 fn audit(run: Run) -> List<Inconsistency> { inconsistencies(run, 0.05) }
 
@@ -57,3 +57,26 @@ test "a bad number is named by its field" {
 }
 
 expect audit(Run { ..paused(), clients: each(0, -5) }) == [:bad_number(:clients)]
+
+test "a resource can't be busier than its capacity, beyond the tolerance" {
+  expect audit(using(paused(), [("cpu", each(0.0, 1.0, 1.04))])) == []
+  expect audit(using(paused(), [("disk", 0.5), ("cpu", 1.06)]))
+    == [:over_capacity(Usage { resource: "cpu", utilization: 1.06 })]
+}
+
+test "a resource's bad number is named by the resource" {
+  bad = each(-1.0, F64.nan(), F64.infinity())
+  expect audit(using(paused(), [("cpu", bad)])) == [:bad_number(:utilization("cpu"))]
+  usage = Usage { resource: "pool", utilization: 0.5, capacity: each(bad, 0.0) }
+  expect audit(Run { ..paused(), resources: [usage] }) == [:bad_number(:capacity("pool"))]
+}
+
+test "a resource has one reading in a run" {
+  expect audit(using(paused(), [("cpu", 0.2), ("disk", 0.1), ("cpu", 0.7)]))
+    == [:repeated_resource("cpu")]
+}
+
+test "a bad resource is named alongside bad traffic" {
+  expect audit(using(Run { ..paused(), clients: 0 }, [("cpu", 85.0)]))
+    is [:bad_number(:clients), :over_capacity(_)]
+}

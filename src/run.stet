@@ -18,7 +18,20 @@ pub data Run {
   failure_seconds: F64? = none,
   // The mean number of unanswered requests, if it was measured where the response time was.
   in_progress: F64? = none,
+  resources: List<Usage> = [],
 }
+
+// How busy one resource was during a run. Runs are matched up by the resource's exact name.
+pub data Usage {
+  resource: Text,
+  // The fraction of the whole capacity that was busy. Four busy cores out of eight is 0.5.
+  utilization: F64,
+  // How many cores, disks or connections there are. A CPU quota can make it fractional.
+  capacity: F64 = 1.0,
+}
+
+// The mean number of cores, disks or connections that were busy.
+pub fn Usage.busy(self) -> F64 { @utilization * @capacity }
 
 // The requests that succeeded, per second.
 pub fn Run.useful_throughput(self) -> F64 { @requests_per_second - @failures_per_second }

@@ -1,6 +1,6 @@
 // Runs for the tests to start from.
 
-import ./run { Run }
+import ./run { Run, Usage }
 
 // A run with no failures and no pause, whose response time is just what Little's law requires.
 pub fn steady(clients: Int, requests_per_second: F64) -> Run {
@@ -10,5 +10,13 @@ pub fn steady(clients: Int, requests_per_second: F64) -> Run {
     failures_per_second: 0.0,
     response_seconds: F64(clients) / requests_per_second,
     pause_seconds: 0.0,
+  }
+}
+
+// The same run, with a utilization for each of these resources.
+pub fn using(run: Run, utilizations: [(Text, F64)]) -> Run {
+  Run {
+    ..run,
+    resources: utilizations.map(((resource, utilization)) => Usage { resource, utilization }),
   }
 }
