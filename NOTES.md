@@ -5,6 +5,7 @@ SPEC.md is a short brief. These are the readings that were chosen, for the owner
 - **Which curve?** The Universal Scalability Law, whose three parameters are one client's throughput, contention and coordination.
 - **What is a load?** A client count, in a closed test: each client sends a request, waits for the answer and pauses. A test that sends at a fixed rate, with no set number of clients, isn't covered.
 - **How closely must numbers agree?** Within 5%, unless the caller chooses otherwise.
+- **May runs have different pauses?** Not by default, since their client counts would be different kinds of load. Those that differ from the prevailing pause are excluded, and an option allows them.
 - **Is a run in which every request failed inconsistent?** No. If its numbers agree it's used, with a useful throughput of zero, since leaving it out would hide a collapse.
 
 ## Rules that must always hold
@@ -14,3 +15,6 @@ SPEC.md is a short brief. These are the readings that were chosen, for the owner
 4. A peak outside the loads that I measured is labeled as extrapolation.
 5. No curve is fitted from fewer than three distinct loads, however often each was repeated.
 6. I'm told that a resource is the limit only if it was measured to be saturated.
+
+## Other rules
+- The prevailing pause is the one that the most consistent runs fit, and the shortest in a tie. A run fits a pause that's off by no more than the tolerance times the interval between a client's requests.

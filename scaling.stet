@@ -5,6 +5,7 @@ pub module
 must only panic explicitly
 
 import ./src/audit
+import ./src/pauses
 import ./src/run as input
 
 pub type Run = input.Run
@@ -17,6 +18,8 @@ pub type Mismatch = audit.Mismatch
 pub data Options {
   // How far apart two numbers that should be equal may be, as a fraction.
   tolerance: Tolerance = 0.05,
+  // Set this for a paced test, whose clients pause less as responses slow down.
+  allows_mixed_pauses: Bool = false,
 }
 
 pub type Verdict = used | excluded(List<Inconsistency>)
@@ -25,15 +28,33 @@ pub data Finding { run: Run, verdict: Verdict }
 pub data Report {
   // One for each run, in the order that they were given.
   findings: List<Finding>,
+  // The pause that the runs were held to. It's none if mixed pauses are allowed or no run is used.
+  pause_seconds: F64?,
 }
 
 // Examines the runs of one system under one workload. They may be in any order, and may repeat a
 // load.
 pub fn examine(runs: [Run], options: Options = Options {}) -> Report {
+  pause_seconds = required_pause(runs, options)
   findings = runs.map(run => {
-    found = audit.inconsistencies(run, options.tolerance)
+    found = reasons_to_exclude(run, pause_seconds, options.tolerance)
     Finding { run, verdict: if found.is_empty() { :used } else { :excluded(found) } }
   })
 
-  Report { findings }
+  Report { findings, pause_seconds }
+}
+
+fn required_pause(runs: [Run], options: Options) -> F64? {
+  if options.allows_mixed_pauses { return none }
+  consistent = runs.filter(run => audit.inconsistencies(run, options.tolerance).is_empty())
+  pauses.prevailing(consistent, options.tolerance)
+}
+
+fn reasons_to_exclude(run: Run, pause_seconds: F64?, tolerance: Tolerance) -> List<Inconsistency> {
+  found = audit.inconsistencies(run, tolerance)
+  if found.is_empty() and pause_seconds is some(pause) and not pauses.fits(run, pause, tolerance) {
+    return [:pause_differs(pause)]
+  }
+
+  found
 }

@@ -1,4 +1,4 @@
-import ./src/samples { steady }
+import ./src/samples { pausing, steady }
 
 test "each run gets a verdict, in order" {
   runs = [steady(8, 400.0), Run { ..steady(4, 300.0), clients: 0 }, steady(1, 100.0)]
@@ -12,4 +12,17 @@ test "the caller chooses the tolerance" {
   runs = [Run { ..steady(100, 400.0), clients: 110 }]
   expect examine(runs).findings[0].verdict is :excluded(_)
   expect examine(runs, Options { tolerance: 0.1 }).findings[0].verdict is :used
+}
+
+test "a run that pauses differently is excluded, unless the test was paced" {
+  runs = [pausing(2.0), pausing(0.0), pausing(2.0)]
+  expect examine(runs).findings.map(finding => finding.verdict)
+    == [:used, :excluded([:pause_differs(2.0)]), :used]
+  paced = examine(runs, Options { allows_mixed_pauses: true })
+  expect paced.findings.all(finding => finding.verdict is :used)
+}
+
+test "inconsistent runs have no vote on the pause" {
+  wrong = Run { ..pausing(0.0), clients: 99 }
+  expect examine([wrong, wrong, pausing(2.0)]).pause_seconds == 2.0
 }

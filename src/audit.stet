@@ -33,6 +33,8 @@ pub type Inconsistency =
   // A resource was busy for more than all of the time.
   | over_capacity(Usage)
   | repeated_resource(Text)
+  // The other runs paused for a different time, so this one's client count means another load.
+  | pause_differs(prevailing_seconds: F64)
 
 // Lists what's wrong with a run.
 pub fn inconsistencies(run: Run, tolerance: Tolerance) -> List<Inconsistency> {

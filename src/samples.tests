@@ -20,3 +20,8 @@ pub fn using(run: Run, utilizations: [(Text, F64)]) -> Run {
     resources: utilizations.map(((resource, utilization)) => Usage { resource, utilization }),
   }
 }
+
+// A consistent run whose requests take one second.
+pub fn pausing(pause_seconds: F64) -> Run {
+  Run { ..steady(10, 10.0 / (1.0 + pause_seconds)), response_seconds: 1.0, pause_seconds }
+}
