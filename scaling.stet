@@ -5,6 +5,7 @@ pub module
 must only panic explicitly
 
 import ./src/audit
+import ./src/levels as loads
 import ./src/pauses
 import ./src/run as input
 
@@ -14,6 +15,8 @@ pub type Tolerance = audit.Tolerance
 pub type Inconsistency = audit.Inconsistency
 pub type Field = audit.Field
 pub type Mismatch = audit.Mismatch
+pub type Level = loads.Level
+pub type Demand = loads.Demand
 
 pub data Options {
   // How far apart two numbers that should be equal may be, as a fraction.
@@ -30,18 +33,22 @@ pub data Report {
   findings: List<Finding>,
   // The pause that the runs were held to. It's none if mixed pauses are allowed or no run is used.
   pause_seconds: F64?,
+  // One for each client count among the runs that were used, from the lightest to the heaviest.
+  levels: List<Level>,
 }
 
 // Examines the runs of one system under one workload. They may be in any order, and may repeat a
 // load.
 pub fn examine(runs: [Run], options: Options = Options {}) -> Report {
   pause_seconds = required_pause(runs, options)
+  used = runs.filter(run => reasons_to_exclude(run, pause_seconds, options.tolerance).is_empty())
+  levels = loads.levels_of(used)
   findings = runs.map(run => {
     found = reasons_to_exclude(run, pause_seconds, options.tolerance)
     Finding { run, verdict: if found.is_empty() { :used } else { :excluded(found) } }
   })
 
-  Report { findings, pause_seconds }
+  Report { findings, pause_seconds, levels }
 }
 
 fn required_pause(runs: [Run], options: Options) -> F64? {

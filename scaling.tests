@@ -26,3 +26,9 @@ test "inconsistent runs have no vote on the pause" {
   wrong = Run { ..pausing(0.0), clients: 99 }
   expect examine([wrong, wrong, pausing(2.0)]).pause_seconds == 2.0
 }
+
+test "an excluded run is in no level" {
+  wrong = Run { ..steady(8, 900.0), response_seconds: 1.0 }
+  levels = examine([steady(8, 400.0), wrong, Run { ..wrong, clients: 16 }]).levels
+  expect levels.map(level => (level.clients, level.useful_throughput)) == [(8, 400.0)]
+}

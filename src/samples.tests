@@ -25,3 +25,5 @@ pub fn using(run: Run, utilizations: [(Text, F64)]) -> Run {
 pub fn pausing(pause_seconds: F64) -> Run {
   Run { ..steady(10, 10.0 / (1.0 + pause_seconds)), response_seconds: 1.0, pause_seconds }
 }
+
+pub fn failing(run: Run, failures_per_second: F64) -> Run { Run { ..run, failures_per_second } }

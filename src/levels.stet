@@ -1,0 +1,91 @@
+// Gathers the runs at each load, and derives what a request demands of each resource there.
+//
+// These functions expect runs that have passed the audit, so no throughput is zero.
+
+import math
+
+import ./run { Run }
+
+// The runs that had one client count.
+pub data Level {
+  clients: Int,
+  run_count: Int,
+  // The mean of the runs' successful requests per second.
+  useful_throughput: F64,
+  // In order of the resources' names.
+  demands: List<Demand>,
+}
+
+// What one resource did at one load, over the runs that measured it.
+pub data Demand {
+  resource: Text,
+  utilization: F64,
+  // The busy time that a request takes, summed over the resource's cores, disks or connections.
+  seconds_per_request: F64,
+  // The same, with the work of failed requests charged to those that succeeded, if any did.
+  seconds_per_success: F64?,
+  // The useful throughput at which this demand would fill the resource. It's none for an idle one.
+  ceiling: F64?,
+}
+
+data Totals {
+  run_count: Int = 0,
+  utilization: F64 = 0.0,
+  busy: F64 = 0.0,
+  requests: F64 = 0.0,
+  successes: F64 = 0.0,
+}
+
+// Returns a level for each distinct client count, from the lightest to the heaviest.
+pub fn levels_of(runs: [Run]) -> List<Level> {
+  repeats = runs.group_by(run => run.clients)
+  var loads = runs.map(run => run.clients)
+  loads.sort()
+  loads.dedup()
+  loads.map(clients => level_of(clients, repeats.get(clients) else panic("each load has a run")))
+}
+
+fn level_of(clients: Int, repeats: [Run]) -> Level {
+  Level {
+    clients,
+    run_count: repeats.size,
+    useful_throughput: math.sum_of(repeats, run => run.useful_throughput()) / F64(repeats.size),
+    demands: demands_of(repeats),
+  }
+}
+
+fn demands_of(repeats: [Run]) -> List<Demand> {
+  var by_resource = Map<Text, Totals>()
+  for run in repeats {
+    for usage in run.resources {
+      edit totals = by_resource.get_or_insert(usage.resource, Totals {})
+      totals.run_count += 1
+      totals.utilization += usage.utilization
+      totals.busy += usage.busy()
+      totals.requests += run.requests_per_second
+      totals.successes += run.useful_throughput()
+    }
+  }
+
+  by_resource
+    .map((resource, totals) => totals.demand(resource))
+    .sorted_by(demand => demand.resource[..])
+}
+
+// This is the service demand law: demand is busy time divided by throughput.
+fn Totals.demand(self, resource: Str) -> Demand {
+  utilization = @utilization / F64(@run_count)
+  Demand {
+    resource,
+    utilization,
+    seconds_per_request: @busy / @requests,
+    seconds_per_success: quotient(@busy, @successes),
+    // A reading just over 100% mustn't put the ceiling below what was delivered.
+    ceiling: quotient(@successes / F64(@run_count), min(utilization, 1.0)),
+  }
+}
+
+fn quotient(dividend: F64, divisor: F64) -> F64? {
+  answer = dividend / divisor
+  if answer.is_finite() { answer } else { none }
+}

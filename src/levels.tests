@@ -1,0 +1,51 @@
+import ./run { Usage }
+import ./samples { failing, steady, using }
+
+fn demands(runs: [Run]) -> List<Demand> { levels_of(runs)[0].demands }
+
+expect levels_of([]) == []
+
+test "repeats are averaged, and levels are in order of load" {
+  expect levels_of([steady(8, 400.0), steady(1, 100.0), steady(8, 500.0)]) == [
+    Level { clients: 1, run_count: 1, useful_throughput: 100.0, demands: [] },
+    Level { clients: 8, run_count: 2, useful_throughput: 450.0, demands: [] },
+  ]
+}
+
+expect levels_of([failing(steady(8, 400.0), 150.0)])[0].useful_throughput == 250.0
+
+test "demand counts every core, and failures make a success cost more" {
+  cpu = Usage { resource: "cpu", utilization: 0.5, capacity: 8.0 }
+  run = Run { ..failing(steady(8, 400.0), 200.0), resources: [cpu] }
+  expect demands([run]) == [
+    Demand {
+      resource: "cpu",
+      utilization: 0.5,
+      seconds_per_request: 0.01,
+      seconds_per_success: 0.02,
+      ceiling: 400.0,
+    },
+  ]
+}
+
+test "a demand comes only from the repeats that measured its resource" {
+  expect demands([
+    using(steady(8, 100.0), [("disk", 0.25), ("cpu", 0.25)]),
+    using(steady(8, 300.0), [("disk", 0.75)]),
+    steady(8, 900.0),
+  ])
+      .map(
+        demand => (demand.resource, demand.utilization, demand.seconds_per_request, demand.ceiling)
+      )
+    == [("cpu", 0.25, 0.0025, 400.0), ("disk", 0.5, 0.0025, 400.0)]
+}
+
+test "an idle resource has no ceiling, and an overfull one's is what was delivered" {
+  found = demands([using(steady(8, 100.0), [("a", 0.0), ("b", 1.02)])])
+  expect found.map(demand => demand.ceiling) == [none, 100.0]
+}
+
+test "there's no demand per success when nothing succeeds" {
+  found = demands([using(failing(steady(8, 100.0), 100.0), [("cpu", 0.5)])])[0]
+  expect found.seconds_per_request == 0.005 and found.seconds_per_success is none
+}
