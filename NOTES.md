@@ -18,3 +18,5 @@ SPEC.md is a short brief. These are the readings that were chosen, for the owner
 
 ## Other rules
 - The prevailing pause is the one that the most consistent runs fit, and the shortest in a tie. A run fits a pause that's off by no more than the tolerance times the interval between a client's requests.
+- Repeats of a load are averaged before anything is concluded, so a resource is saturated only if its mean utilization at a load is.
+- Among equally busy resources, the one that's named is at the lighter load, and then first by name.

@@ -5,6 +5,7 @@ pub module
 must only panic explicitly
 
 import ./src/audit
+import ./src/bottleneck as limits
 import ./src/levels as loads
 import ./src/pauses
 import ./src/run as input
@@ -17,10 +18,15 @@ pub type Field = audit.Field
 pub type Mismatch = audit.Mismatch
 pub type Level = loads.Level
 pub type Demand = loads.Demand
+pub type Saturation = limits.Saturation
+pub type Bottleneck = limits.Bottleneck
+pub type Reading = limits.Reading
 
 pub data Options {
   // How far apart two numbers that should be equal may be, as a fraction.
   tolerance: Tolerance = 0.05,
+  // The utilization from which a resource counts as saturated.
+  saturation: Saturation = 0.9,
   // Set this for a paced test, whose clients pause less as responses slow down.
   allows_mixed_pauses: Bool = false,
 }
@@ -35,6 +41,7 @@ pub data Report {
   pause_seconds: F64?,
   // One for each client count among the runs that were used, from the lightest to the heaviest.
   levels: List<Level>,
+  bottleneck: Bottleneck,
 }
 
 // Examines the runs of one system under one workload. They may be in any order, and may repeat a
@@ -48,7 +55,7 @@ pub fn examine(runs: [Run], options: Options = Options {}) -> Report {
     Finding { run, verdict: if found.is_empty() { :used } else { :excluded(found) } }
   })
 
-  Report { findings, pause_seconds, levels }
+  Report { findings, pause_seconds, levels, bottleneck: limits.find(levels, options.saturation) }
 }
 
 fn required_pause(runs: [Run], options: Options) -> F64? {

@@ -1,4 +1,4 @@
-import ./src/samples { pausing, steady }
+import ./src/samples { pausing, steady, using }
 
 test "each run gets a verdict, in order" {
   runs = [steady(8, 400.0), Run { ..steady(4, 300.0), clients: 0 }, steady(1, 100.0)]
@@ -31,4 +31,10 @@ test "an excluded run is in no level" {
   wrong = Run { ..steady(8, 900.0), response_seconds: 1.0 }
   levels = examine([steady(8, 400.0), wrong, Run { ..wrong, clients: 16 }]).levels
   expect levels.map(level => (level.clients, level.useful_throughput)) == [(8, 400.0)]
+}
+
+test "the caller chooses what counts as saturated" {
+  runs = [using(steady(8, 400.0), [("cpu", 0.85)])]
+  expect examine(runs).bottleneck is :unsaturated(_)
+  expect examine(runs, Options { saturation: 0.8 }).bottleneck is :saturated(_, [])
 }

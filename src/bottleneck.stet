@@ -1,0 +1,38 @@
+// Finds the resource that limits throughput.
+
+import ./levels { Demand, Level }
+
+// The utilization from which a resource counts as saturated.
+pub type Saturation = F64 where 0.0 < it <= 1.0
+
+// A resource's demand at one load.
+pub data Reading { clients: Int, demand: Demand }
+
+pub type Bottleneck =
+  // The resource that saturates first as load rises, and any others that do at the same load.
+  | saturated(busiest: Reading, others: List<Demand>)
+  // Nothing saturated, and this came closest. Either the load was too light, or the limit is
+  // something that wasn't measured, such as a lock.
+  | unsaturated(busiest: Reading)
+  | unmeasured
+
+// The levels go from the lightest to the heaviest. The first saturation is the one that counts,
+// because whatever saturates later may only be a symptom, such as a CPU that spins on a full pool.
+pub fn find(levels: [Level], saturation: Saturation) -> Bottleneck {
+  var closest: Reading? = none
+  for level in levels {
+    demand = level.demands.max_by(each => each.utilization) else continue
+    reading = Reading { clients: level.clients, demand }
+    if demand.utilization >= saturation {
+      others = level.demands.filter(
+        other => other.utilization >= saturation and other.resource != demand.resource
+      )
+      return :saturated(reading, others)
+    }
+
+    if closest is some(earlier) and earlier.demand.utilization >= demand.utilization { continue }
+    closest = reading
+  }
+
+  if closest is some(reading) { :unsaturated(reading) } else { :unmeasured }
+}
