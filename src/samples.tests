@@ -27,3 +27,11 @@ pub fn pausing(pause_seconds: F64) -> Run {
 }
 
 pub fn failing(run: Run, failures_per_second: F64) -> Run { Run { ..run, failures_per_second } }
+
+// A run at each load, of a system that follows the Universal Scalability Law exactly.
+pub fn lawful(loads: [Int], solo: F64, contention: F64, coordination: F64) -> List<Run> {
+  loads.map(clients => {
+    n = F64(clients)
+    steady(clients, solo * n / (1.0 + contention * (n - 1.0) + coordination * n * (n - 1.0)))
+  })
+}
