@@ -20,3 +20,6 @@ SPEC.md is a short brief. These are the readings that were chosen, for the owner
 - The prevailing pause is the one that the most consistent runs fit, and the shortest in a tie. A run fits a pause that's off by no more than the tolerance times the interval between a client's requests.
 - Repeats of a load are averaged before anything is concluded, so a resource is saturated only if its mean utilization at a load is.
 - Among equally busy resources, the one that's named is at the lighter load, and then first by name.
+- Each load has the same weight in the fit, however often it was repeated. A load at which everything failed isn't fitted, and counts toward neither the three loads nor the measured range.
+- Contention is from 0 to 1, and coordination is never negative. A peak below the lightest load is extrapolation too, and no peak is put below one client.
+- A peak is confirmed if the heaviest load falls short of the best by more than the tolerance, and one of the two fitted loads around the peak doesn't.

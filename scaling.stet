@@ -6,8 +6,10 @@ must only panic explicitly
 
 import ./src/audit
 import ./src/bottleneck as limits
+import ./src/curve as law
 import ./src/levels as loads
 import ./src/pauses
+import ./src/peak as peaks
 import ./src/run as input
 
 pub type Run = input.Run
@@ -21,6 +23,11 @@ pub type Demand = loads.Demand
 pub type Saturation = limits.Saturation
 pub type Bottleneck = limits.Bottleneck
 pub type Reading = limits.Reading
+pub type Curve = law.Curve
+pub type Shares = law.Shares
+pub type Peak = peaks.Peak
+pub type Point = peaks.Point
+pub type Decline = peaks.Decline
 
 pub data Options {
   // How far apart two numbers that should be equal may be, as a fraction.
@@ -34,6 +41,13 @@ pub data Options {
 pub type Verdict = used | excluded(List<Inconsistency>)
 pub data Finding { run: Run, verdict: Verdict }
 
+pub type Fit =
+  | fitted(Curve, Peak)
+  // The curve has three parameters, but only this many distinct loads had any successes.
+  | too_few_loads(Int)
+  // Throughput falls faster than the curve can. It needs runs at lighter loads.
+  | too_steep
+
 pub data Report {
   // One for each run, in the order that they were given.
   findings: List<Finding>,
@@ -42,6 +56,9 @@ pub data Report {
   // One for each client count among the runs that were used, from the lightest to the heaviest.
   levels: List<Level>,
   bottleneck: Bottleneck,
+  fit: Fit,
+  // This is none unless useful throughput was measured to fall.
+  decline: Decline?,
 }
 
 // Examines the runs of one system under one workload. They may be in any order, and may repeat a
@@ -50,12 +67,15 @@ pub fn examine(runs: [Run], options: Options = Options {}) -> Report {
   pause_seconds = required_pause(runs, options)
   used = runs.filter(run => reasons_to_exclude(run, pause_seconds, options.tolerance).is_empty())
   levels = loads.levels_of(used)
+  bottleneck = limits.find(levels, options.saturation)
+  decline = peaks.decline(levels, options.tolerance)
+  fit = fit_of(levels, decline, options.tolerance)
   findings = runs.map(run => {
     found = reasons_to_exclude(run, pause_seconds, options.tolerance)
     Finding { run, verdict: if found.is_empty() { :used } else { :excluded(found) } }
   })
 
-  Report { findings, pause_seconds, levels, bottleneck: limits.find(levels, options.saturation) }
+  Report { findings, pause_seconds, levels, bottleneck, fit, decline }
 }
 
 fn required_pause(runs: [Run], options: Options) -> F64? {
@@ -71,4 +91,12 @@ fn reasons_to_exclude(run: Run, pause_seconds: F64?, tolerance: Tolerance) -> Li
   }
 
   found
+}
+
+fn fit_of(levels: [Level], decline: Decline?, tolerance: Tolerance) -> Fit {
+  // No curve reaches zero, so a load at which everything failed can't help to choose one.
+  productive = levels.filter(level => level.useful_throughput > 0.0)
+  if productive.size < law.parameter_count { return :too_few_loads(productive.size) }
+  curve = law.fit(productive) else return :too_steep
+  :fitted(curve, peaks.of(curve, productive, decline, tolerance))
 }

@@ -1,4 +1,4 @@
-import ./src/samples { pausing, steady, using }
+import ./src/samples { failing, lawful, pausing, steady, using }
 
 test "each run gets a verdict, in order" {
   runs = [steady(8, 400.0), Run { ..steady(4, 300.0), clients: 0 }, steady(1, 100.0)]
@@ -37,4 +37,46 @@ test "the caller chooses what counts as saturated" {
   runs = [using(steady(8, 400.0), [("cpu", 0.85)])]
   expect examine(runs).bottleneck is :unsaturated(_)
   expect examine(runs, Options { saturation: 0.8 }).bottleneck is :saturated(_, [])
+}
+
+test "repeating two loads doesn't make three" {
+  expect examine([]).fit == :too_few_loads(0)
+  expect examine([steady(1, 100.0), steady(4, 300.0), steady(4, 310.0), steady(1, 99.0)]).fit
+    == :too_few_loads(2)
+}
+
+test "nor does a load that was excluded, or at which everything failed" {
+  third = each(Run { ..steady(8, 400.0), pause_seconds: 1.0 }, failing(steady(8, 400.0), 400.0))
+  expect examine([steady(1, 100.0), steady(4, 300.0), third]).fit == :too_few_loads(2)
+}
+
+test "an excluded run doesn't widen the measured range" {
+  runs = lawful([1, 4, 16, 128], 100.0, 0.04, 0.0006)
+  expect examine(runs).fit is :fitted(_, :confirmed(point)) and point.clients.is_near(40.0, 1e-6)
+  spoiled = runs[..3] + [Run { ..runs[3], response_seconds: 9.0 }]
+  expect examine(spoiled).fit is :fitted(_, :extrapolated(point))
+    and point.clients.is_near(40.0, 1e-6)
+}
+
+test "fast failures don't hide a peak" {
+  // The server sheds load, so its total throughput keeps rising.
+  runs = lawful([1, 4, 16, 64, 128], 100.0, 0.04, 0.0006).map(run => {
+    total = 100.0 * F64(run.clients)
+    failing(steady(run.clients, total), total - run.requests_per_second)
+  })
+
+  expect examine(runs).fit is :fitted(_, :confirmed(point)) and point.clients.is_near(40.0, 1e-6)
+}
+
+test "a plateau isn't reported as a confirmed peak" {
+  runs = [1, 2, 4, 8, 16, 32, 64].map(clients => steady(clients, 100.0 * F64(min(clients, 8))))
+  report = examine(runs)
+  expect report.fit is :fitted(_, :unconfirmed(_)) and report.decline is none
+}
+
+test "a collapse is reported even with no curve" {
+  steep = examine([steady(100, 1000.0), steady(200, 400.0), steady(400, 150.0)])
+  expect steep.fit is :too_steep and steep.decline?.best.clients == 100
+  dead = examine([steady(8, 400.0), failing(steady(16, 9000.0), 9000.0)])
+  expect dead.decline?.heaviest.useful_throughput == 0.0
 }
