@@ -23,3 +23,4 @@ SPEC.md is a short brief. These are the readings that were chosen, for the owner
 - Each load has the same weight in the fit, however often it was repeated. A load at which everything failed isn't fitted, and counts toward neither the three loads nor the measured range.
 - Contention is from 0 to 1, and coordination is never negative. A peak below the lightest load is extrapolation too, and no peak is put below one client.
 - A peak is confirmed if the heaviest load falls short of the best by more than the tolerance, and one of the two fitted loads around the peak doesn't.
+- A run that's off the curve is still fitted, so a large outlier can make its neighbors suspect too.

@@ -7,6 +7,7 @@ must only panic explicitly
 import ./src/audit
 import ./src/bottleneck as limits
 import ./src/curve as law
+import ./src/doubts
 import ./src/levels as loads
 import ./src/pauses
 import ./src/peak as peaks
@@ -28,6 +29,7 @@ pub type Shares = law.Shares
 pub type Peak = peaks.Peak
 pub type Point = peaks.Point
 pub type Decline = peaks.Decline
+pub type Doubt = doubts.Doubt
 
 pub data Options {
   // How far apart two numbers that should be equal may be, as a fraction.
@@ -38,7 +40,9 @@ pub data Options {
   allows_mixed_pauses: Bool = false,
 }
 
-pub type Verdict = used | excluded(List<Inconsistency>)
+// A run that's used may have no doubts, but one that's excluded always has an inconsistency.
+pub type Verdict = used(List<Doubt>) | excluded(List<Inconsistency>)
+
 pub data Finding { run: Run, verdict: Verdict }
 
 pub type Fit =
@@ -70,9 +74,11 @@ pub fn examine(runs: [Run], options: Options = Options {}) -> Report {
   bottleneck = limits.find(levels, options.saturation)
   decline = peaks.decline(levels, options.tolerance)
   fit = fit_of(levels, decline, options.tolerance)
+  curve: Curve? = if fit is :fitted(fitted, _) { fitted } else { none }
   findings = runs.map(run => {
     found = reasons_to_exclude(run, pause_seconds, options.tolerance)
-    Finding { run, verdict: if found.is_empty() { :used } else { :excluded(found) } }
+    if not found.is_empty() { return Finding { run, verdict: :excluded(found) } }
+    Finding { run, verdict: :used(doubts.about(run, curve, options.tolerance)) }
   })
 
   Report { findings, pause_seconds, levels, bottleneck, fit, decline }

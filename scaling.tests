@@ -5,21 +5,21 @@ test "each run gets a verdict, in order" {
   findings = examine(runs).findings
   expect findings.map(finding => finding.run) == runs
   expect findings.map(finding => finding.verdict)
-    == [:used, :excluded([:bad_number(:clients)]), :used]
+    == [:used([]), :excluded([:bad_number(:clients)]), :used([])]
 }
 
 test "the caller chooses the tolerance" {
   runs = [Run { ..steady(100, 400.0), clients: 110 }]
   expect examine(runs).findings[0].verdict is :excluded(_)
-  expect examine(runs, Options { tolerance: 0.1 }).findings[0].verdict is :used
+  expect examine(runs, Options { tolerance: 0.1 }).findings[0].verdict is :used(_)
 }
 
 test "a run that pauses differently is excluded, unless the test was paced" {
   runs = [pausing(2.0), pausing(0.0), pausing(2.0)]
   expect examine(runs).findings.map(finding => finding.verdict)
-    == [:used, :excluded([:pause_differs(2.0)]), :used]
+    == [:used([]), :excluded([:pause_differs(2.0)]), :used([])]
   paced = examine(runs, Options { allows_mixed_pauses: true })
-  expect paced.findings.all(finding => finding.verdict is :used)
+  expect paced.findings.all(finding => finding.verdict is :used(_))
 }
 
 test "inconsistent runs have no vote on the pause" {
@@ -79,4 +79,14 @@ test "a collapse is reported even with no curve" {
   expect steep.fit is :too_steep and steep.decline?.best.clients == 100
   dead = examine([steady(8, 400.0), failing(steady(16, 9000.0), 9000.0)])
   expect dead.decline?.heaviest.useful_throughput == 0.0
+}
+
+test "a run that's off the curve is suspect, but still used" {
+  runs = lawful([1, 2, 4, 8, 16, 32, 64], 100.0, 0.04, 0.0006)
+  report = examine(runs + [steady(12, 600.0)])
+  expect report.findings[7].verdict is :used([:off_curve(_)]) and report.levels.size == 8
+
+  // Being used, it pulls the curve down, which leaves the run at 16 clients 6% above it.
+  suspect = report.findings.filter(finding => finding.verdict is not :used([]))
+  expect suspect.map(finding => finding.run.clients) == [16, 12]
 }

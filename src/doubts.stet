@@ -1,0 +1,29 @@
+// Finds what's suspect about a run that was used. Each of these can be true, so none excludes it.
+
+import ./audit { Tolerance }
+import ./curve { Curve }
+import ./run { Run }
+
+pub type Doubt =
+  // A request takes more of this resource's time than it lasts. That needs background work, or a
+  // request that uses several cores at once.
+  | demand_exceeds_response(resource: Text)
+  // The useful throughput is further from the curve than the tolerance. Either the run is odd or
+  // the curve doesn't describe this system, and dropping the run would assume the first.
+  | off_curve(predicted: F64)
+
+pub fn about(run: Run, curve: Curve?, tolerance: Tolerance) -> List<Doubt> {
+  var found = List<Doubt>()
+  for usage in run.resources {
+    if usage.busy() > (1.0 + tolerance) * run.implied_in_progress() {
+      found.push(:demand_exceeds_response(usage.resource))
+    }
+  }
+
+  if curve?.throughput(F64(run.clients)) is some(predicted)
+      and not run.useful_throughput().is_near(predicted, tolerance * predicted) {
+    found.push(:off_curve(predicted))
+  }
+
+  found
+}
