@@ -1,6 +1,7 @@
 // Decides whether the numbers of one run can all be true.
 
 import ./run { Run, Usage }
+import ./words
 
 // No real measurement comes near this, and products of numbers below it can't overflow.
 const largest_measurement = 1e18
@@ -102,4 +103,44 @@ fn in_resources(resources: [Usage], tolerance: Tolerance) -> List<Inconsistency>
   }
 
   found
+}
+
+Inconsistency is Shown {
+  fn text(self) -> Text {
+    match self {
+      :bad_number(field) => "{field} is out of range"
+      :more_failures_than_requests => "more requests failed than finished"
+      :clients_mismatch(Mismatch { reported, implied }) => {
+        usual_cause = if implied < reported {
+          "look for an unreported pause, untimed failures or an overloaded load generator"
+        } else {
+          "look for a percentile in place of the mean, or a time that isn't in seconds"
+        }
+
+        "throughput x (response + pause) implies {words.number(implied)} clients; {usual_cause}"
+      }
+      :in_progress_mismatch(Mismatch { reported, implied }) => "throughput x response implies {words.number(implied)} requests in progress, not {words.number(reported)}"
+      :over_capacity(usage) =>
+        "{words.name(usage.resource)} can't be {words.percent(usage.utilization)} busy"
+      :repeated_resource(resource) => "{words.name(resource)} is listed more than once"
+      :pause_differs(seconds) =>
+        "its pause isn't the prevailing {words.seconds(seconds)}, so its load isn't comparable"
+    }
+  }
+}
+
+Field is Shown {
+  fn text(self) -> Text {
+    match self {
+      :clients => "clients"
+      :requests_per_second => "requests_per_second"
+      :failures_per_second => "failures_per_second"
+      :response_seconds => "response_seconds"
+      :pause_seconds => "pause_seconds"
+      :failure_seconds => "failure_seconds"
+      :in_progress => "in_progress"
+      :utilization(resource) => "the utilization of {words.name(resource)}"
+      :capacity(resource) => "the capacity of {words.name(resource)}"
+    }
+  }
 }

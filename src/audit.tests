@@ -80,3 +80,21 @@ test "a bad resource is named alongside bad traffic" {
   expect audit(using(Run { ..paused(), clients: 0 }, [("cpu", 85.0)]))
     is [:bad_number(:clients), :over_capacity(_)]
 }
+
+test "an inconsistency explains itself" {
+  expect audit(Run { ..paused(), response_seconds: 250.0, in_progress: 25.0 })
+      .map(found => "{found}")
+    == [
+      "throughput x (response + pause) implies 25075 clients; look for a percentile in place of the mean, or a time that isn't in seconds",
+      "throughput x response implies 25000 requests in progress, not 25",
+    ]
+
+  expect audit(using(Run { ..paused(), pause_seconds: -1.0 }, [("cpu", 85.0), ("cpu", -1.0)]))
+      .map(found => "{found}")
+    == [
+      "pause_seconds is out of range",
+      "cpu can't be 8500% busy",
+      "cpu is listed more than once",
+      "the utilization of cpu is out of range",
+    ]
+}

@@ -3,6 +3,7 @@
 import ./audit { Tolerance }
 import ./curve { Curve }
 import ./run { Run }
+import ./words
 
 pub type Doubt =
   // A request takes more of this resource's time than it lasts. That needs background work, or a
@@ -26,4 +27,14 @@ pub fn about(run: Run, curve: Curve?, tolerance: Tolerance) -> List<Doubt> {
   }
 
   found
+}
+
+Doubt is Shown {
+  fn text(self) -> Text {
+    match self {
+      :demand_exceeds_response(resource) => "the demand on {words.name(resource)} is longer than the response time; look for background work"
+      :off_curve(predicted) =>
+        "its useful throughput is off the curve's {words.number(predicted)}/s"
+    }
+  }
 }

@@ -16,3 +16,8 @@ fn with_busy_cores(cores: F64) -> Run {
 
 expect about(with_busy_cores(2.09), none, 0.05) == []
 expect about(with_busy_cores(2.11), none, 0.05) == [:demand_exceeds_response("cpu")]
+
+expect "{Doubt.off_curve(399.9)}" == "its useful throughput is off the curve's 400/s"
+
+expect "{Doubt.demand_exceeds_response("cpu")}"
+  == "the demand on cpu is longer than the response time; look for background work"

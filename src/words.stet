@@ -1,0 +1,29 @@
+// Writes numbers and names for people to read.
+
+// Keeps three significant digits, or all those before the point if there are more.
+pub fn number(x: F64) -> Text {
+  magnitude = x.abs().log10().floor().to_int(-400, 400) else return "{x}"
+  digits = x.to_fixed((2 - magnitude).clamp(0, 100))
+  if not digits.contains(".") { return digits }
+  var trimmed = digits
+  while trimmed.ends_with("0") { _ = trimmed.pop() }
+  trimmed.trim_suffix(".")
+}
+
+pub fn percent(fraction: F64) -> Text { "{(100.0 * fraction).round_to(1)}%" }
+
+pub fn seconds(x: F64) -> Text {
+  if x >= 1.0 or x == 0.0 { "{number(x)} s" } else { "{number(1000.0 * x)} ms" }
+}
+
+pub fn clients(count: Int) -> Text { count.with_noun("client", "clients") }
+
+// Names come from outside, and mustn't be able to forge a line of a report.
+pub fn name(text: Str) -> Text {
+  var safe = ""
+  for c in text.chars {
+    safe.push_char(if c.is_unsafe_to_print() { '\u{fffd}' } else { c })
+  }
+
+  safe
+}
