@@ -12,6 +12,7 @@ import ./src/levels as loads
 import ./src/pauses
 import ./src/peak as peaks
 import ./src/run as input
+import ./src/summary
 
 pub type Run = input.Run
 pub type Usage = input.Usage
@@ -65,6 +66,10 @@ pub data Report {
   decline: Decline?,
 }
 
+Report is Shown {
+  fn text(self) -> Text { summary.of(self) }
+}
+
 // Examines the runs of one system under one workload. They may be in any order, and may repeat a
 // load.
 pub fn examine(runs: [Run], options: Options = Options {}) -> Report {
@@ -100,8 +105,7 @@ fn reasons_to_exclude(run: Run, pause_seconds: F64?, tolerance: Tolerance) -> Li
 }
 
 fn fit_of(levels: [Level], decline: Decline?, tolerance: Tolerance) -> Fit {
-  // No curve reaches zero, so a load at which everything failed can't help to choose one.
-  productive = levels.filter(level => level.useful_throughput > 0.0)
+  productive = levels.filter(level => level.has_successes())
   if productive.size < law.parameter_count { return :too_few_loads(productive.size) }
   curve = law.fit(productive) else return :too_steep
   :fitted(curve, peaks.of(curve, productive, decline, tolerance))

@@ -1,0 +1,128 @@
+// Writes a report as plain text.
+
+import unicode
+
+import ../scaling { Bottleneck, Curve, Decline, Finding, Fit, Level, Peak, Point, Reading, Report }
+import ./curve { parameter_count }
+import ./words { clients, name, number, percent, seconds }
+
+pub fn of(report: Report) -> Text {
+  var sections = [runs(report.findings)] + tables(report.levels)
+  sections.push(bottleneck(report.bottleneck))
+  sections.push(fit(report.fit, report.levels))
+  if report.decline is some(fall) { sections.push(decline(fall)) }
+  sections.join("\n\n")
+}
+
+fn runs(findings: [Finding]) -> Text {
+  used = findings.count(finding => finding.verdict is :used(_))
+  var text = "Runs: {used} used, {findings.size - used} excluded"
+  for index, Finding { run, verdict } in findings {
+    label = if run.name.is_empty() { "run {index + 1}" } else { name(run.name) }
+    subject = "{label} ({clients(run.clients)})"
+    match verdict {
+      :used(doubts) => for doubt in doubts { text.add("\n  Suspect, but used: {subject}: {doubt}") }
+      :excluded(reasons) => for reason in reasons { text.add("\n  Excluded: {subject}: {reason}") }
+    }
+  }
+
+  text
+}
+
+// Returns the table of loads, with a row for each resource, or nothing if no run was used.
+fn tables(levels: [Level]) -> List<Text> {
+  if levels.is_empty() { return [] }
+  var rows: List<List<Text>> = [["Clients", "Runs", "Useful/s"]]
+  if levels.any(level => not level.demands.is_empty()) {
+    rows[0].append(["Resource", "Busy", "Per request", "Per success"])
+  }
+
+  for level in levels {
+    load: List<Text> = ["{level.clients}", "{level.run_count}", number(level.useful_throughput)]
+    if level.demands.is_empty() { rows.push(load) }
+    for index, demand in level.demands {
+      var row: List<Text> = if index == 0 { load } else { ["", "", ""] }
+      per_success = demand.seconds_per_success.map(seconds) else "-"
+      row.append([
+        demand.resource,
+        percent(demand.utilization),
+        seconds(demand.seconds_per_request),
+        per_success,
+      ])
+      rows.push(row)
+    }
+  }
+
+  [unicode.format_table(rows, [:right, :right, :right, :left, :right, :right, :right]).trim_end()]
+}
+
+fn bottleneck(found: Bottleneck) -> Text {
+  match found {
+    :saturated(busiest, others) => {
+      var text = "Limiting resource: {reading(busiest)}"
+      if busiest.demand.ceiling is some(ceiling) {
+        text.add("\n  At that demand it allows {number(ceiling)} useful requests/s.")
+      }
+
+      for other in others {
+        text.add("\n  Also saturated: {name(other.resource)}, {percent(other.utilization)} busy")
+      }
+
+      text
+    }
+    :unsaturated(busiest) =>
+      "Limiting resource: none of those measured. The closest was {reading(busiest)}"
+    :unmeasured => "Limiting resource: unknown, since no run that was used measured any"
+  }
+}
+
+fn reading(busiest: Reading) -> Text {
+  "{name(busiest.demand.resource)}, {percent(busiest.demand.utilization)} busy at {clients(busiest.clients)}"
+}
+
+fn fit(found: Fit, levels: [Level]) -> Text {
+  match found {
+    :fitted(curve, top) =>
+      "{costs(curve, levels.filter(level => level.has_successes()))}\n\n{peak(top)}"
+    :too_few_loads(count) =>
+      "No curve: it needs successes at {parameter_count} distinct loads, and has {count}"
+    :too_steep => "No curve: throughput falls too steeply to fit one, so add runs at lighter loads"
+  }
+}
+
+fn costs(curve: Curve, fitted: [Level]) -> Text {
+  heaviest = fitted.last() else panic("a curve is fitted to some levels")
+  shares = curve.shares(F64(heaviest.clients))
+  var text = "Curve: {number(curve.solo_throughput)}/s for one client, contention {number(curve.contention)}, coordination {number(curve.coordination)}"
+  text.add(
+    "\n  At {clients(heaviest.clients)}, contention takes {percent(shares.contention)} of linear scaling, and coordination {percent(shares.coordination)}."
+  )
+  if fitted.size == parameter_count {
+    text.add(
+      "\n  It has as many parameters as loads, so a close fit is no evidence that it's right."
+    )
+  }
+
+  text
+}
+
+fn peak(top: Peak) -> Text {
+  match top {
+    :confirmed(at) => "Peak: {point(at)}. More clients appear to hurt."
+    :unconfirmed(at) => "Peak (unconfirmed): {point(at)}. The measurements don't bear it out."
+    :extrapolated(at) => "Peak (extrapolation): {point(at)}. That's outside the measured range."
+    :absent => "Peak: none, since the curve shows no cost of coordination"
+  }
+}
+
+fn point(at: Point) -> Text {
+  "about {number(at.useful_throughput)}/s at a load of {number(at.clients)}"
+}
+
+fn decline(fall: Decline) -> Text {
+  "Measured decline: from {throughput(fall.best)} to {throughput(fall.heaviest)}"
+}
+
+fn throughput(level: Level) -> Text {
+  "{number(level.useful_throughput)}/s at {clients(level.clients)}"
+}

@@ -1,0 +1,65 @@
+import ../scaling { Run, examine }
+import ./samples { failing, lawful, pausing, steady, using }
+
+fn says(runs: [Run], line: Str) -> Bool { of(examine(runs)).lines().has(line) }
+
+expect of(examine([])) == """
+  Runs: 0 used, 0 excluded
+
+  Limiting resource: unknown, since no run that was used measured any
+
+  No curve: it needs successes at 3 distinct loads, and has 0
+  """
+
+test "the text labels an extrapolated peak, and a curve with no loads to spare" {
+  runs = lawful([1, 4, 16], 100.0, 0.04, 0.0006)
+  expect says(
+    runs,
+    "Peak (extrapolation): about 1144/s at a load of 40. That's outside the measured range.",
+  )
+  expect says(
+    runs,
+    "  It has as many parameters as loads, so a close fit is no evidence that it's right.",
+  )
+}
+
+test "the text says when there's no peak to rely on" {
+  expect says(
+    lawful([1, 4, 16, 41], 100.0, 0.04, 0.0006),
+    "Peak (unconfirmed): about 1144/s at a load of 40. The measurements don't bear it out.",
+  )
+  expect says(
+    lawful([1, 4, 16], 100.0, 0.04, 0.0),
+    "Peak: none, since the curve shows no cost of coordination",
+  )
+  expect says(
+    [steady(100, 1000.0), steady(200, 400.0), steady(400, 150.0)],
+    "No curve: throughput falls too steeply to fit one, so add runs at lighter loads",
+  )
+}
+
+test "the text tells a saturated resource from the busiest one" {
+  expect says(
+    [using(steady(1, 10.0), [("cpu", 0.4)])],
+    "Limiting resource: none of those measured. The closest was cpu, 40% busy at 1 client",
+  )
+  expect says(
+    [using(steady(2, 10.0), [("cpu", 0.91), ("disk", 1.0)])],
+    "  Also saturated: cpu, 91% busy",
+  )
+}
+
+test "a suspect run is named, and its name can't forge a line" {
+  run = Run { ..using(pausing(9.0), [("cpu", 1.0)]), name: "a\nPeak", response_seconds: 0.8 }
+  expect says(
+    [run],
+    "  Suspect, but used: a\u{fffd}Peak (10 clients): the demand on cpu is longer than the response time; look for background work",
+  )
+}
+
+test "a load with no successes has no demand per success" {
+  expect says(
+    [using(failing(steady(1, 10.0), 10.0), [("cpu", 0.4)])],
+    "      1     1         0  cpu        40%        40 ms            -",
+  )
+}
