@@ -1,0 +1,161 @@
+// Tries the package as a user sees it, on systems whose truth is known and on hostile numbers.
+
+import scaling { Options, Report, Run, Usage, examine }
+
+// Solves a closed network of single queues exactly, by mean value analysis. Nothing here comes from
+// the package, and the system doesn't follow its curve.
+fn network(demands: [F64], pause_seconds: F64, loads: [Int]) -> List<Run> {
+  var queues = List.filled(demands.size, 0.0), runs = List<Run>()
+  for clients in 1..=(loads.max() else 0) {
+    times = List.filled_by(demands.size, i => demands[i] * (1.0 + queues[i]))
+    rate = F64(clients) / (times.sum() + pause_seconds)
+    queues = times.map(time => rate * time)
+    if not loads.has(clients) { continue }
+    runs.push(Run {
+      clients,
+      requests_per_second: rate,
+      failures_per_second: 0.0,
+      response_seconds: times.sum(),
+      pause_seconds,
+      in_progress: queues.sum(),
+      resources: List.filled_by(demands.size, i => Usage {
+        resource: "{i}",
+        utilization: rate * demands[i],
+      }),
+    })
+  }
+
+  runs
+}
+
+type Milliseconds = Int where 1 <= it <= 50
+
+test "a queueing network's demands and bottleneck are found" (times: [Milliseconds; 3], pause: u8) {
+  demands = times.map(ms => F64(ms) / 1000.0)
+  longest = demands.max() else panic("there are three")
+  report = examine(network(demands, F64(pause) / 1000.0, [1, 4, 16, 64, 256, 512]))
+  expect report.findings.all(finding => finding.verdict is :used(_))
+  for level in report.levels {
+    for i, demand in demands {
+      expect level.demands[i].seconds_per_request.is_near(demand, 1e-12)
+    }
+  }
+
+  expect report.bottleneck is :saturated(busiest, _)
+    and busiest.demand.seconds_per_request.is_near(longest, 1e-12)
+    and busiest.demand.ceiling is some(ceiling)
+    and ceiling.is_near(1.0 / longest, 1e-6)
+
+  // Queueing alone never makes throughput fall.
+  expect report.decline is none
+  expect report.fit is :fitted(_, peak) and peak is not :confirmed(_)
+}
+
+// These describe runs that are mostly consistent, and that often share a load.
+type Doublings = Int where 0 <= it <= 5
+type Flaw = sound | all_failed | slow | overfull | not_a_number | other_pause
+data Sketch { doublings: Doublings, speed: u8, failed: u8, busy: u8, flaw: Flaw }
+
+fn Sketch.run(self) -> Run {
+  clients = 1 << @doublings
+  rate = F64(@speed) + 1.0
+  cycle = F64(clients) / rate
+  pause_seconds = if @flaw is :other_pause { cycle / 2.0 } else { 0.0 }
+  Run {
+    clients,
+    requests_per_second: rate,
+    failures_per_second: match @flaw {
+      :all_failed => rate
+      :not_a_number => F64.nan()
+      else => rate * F64(@failed) / 256.0
+    },
+    response_seconds: if @flaw is :slow { cycle * 2.0 } else { cycle - pause_seconds },
+    pause_seconds,
+    resources: [
+      Usage {
+        resource: "cpu",
+        utilization: if @flaw is :overfull { 2.0 } else { F64(@busy) / 256.0 },
+      },
+    ],
+  }
+}
+
+fn used_runs(report: Report) -> List<Run> {
+  report.findings.filter(finding => finding.verdict is :used(_)).map(finding => finding.run)
+}
+
+fn agree(a: Report, b: Report) -> Bool {
+  a.levels == b.levels
+    and a.bottleneck == b.bottleneck
+    and a.fit == b.fit
+    and a.decline == b.decline
+}
+
+// The sketches' sums are exact, so their order can't even change the rounding.
+test "the order of the runs doesn't matter" (sketches: List<Sketch>) {
+  runs = sketches.map(sketch => sketch.run())
+  expect agree(examine(runs), examine(runs.reversed()))
+}
+
+test "the conclusions are the same without the excluded runs" (sketches: List<Sketch>) {
+  report = examine(sketches.map(sketch => sketch.run()))
+  expect agree(report, examine(used_runs(report), Options { allows_mixed_pauses: true }))
+}
+
+test "a level's throughput is the mean of its successes" (sketches: List<Sketch>) {
+  report = examine(sketches.map(sketch => sketch.run()))
+  for level in report.levels {
+    repeats = used_runs(report).filter(run => run.clients == level.clients)
+    successes =
+      repeats.sum(run => run.requests_per_second) - repeats.sum(run => run.failures_per_second)
+    expect level.run_count == repeats.size
+      and level.useful_throughput == successes / F64(repeats.size)
+  }
+}
+
+test "extra failures don't move the curve" (sketches: List<Sketch>, extra: u8) {
+  runs = sketches.map(sketch => Sketch { ..sketch, flaw: :sound }.run())
+  padded = runs.map(run => {
+    rate = run.requests_per_second + F64(extra)
+    Run {
+      ..run,
+      requests_per_second: rate,
+      failures_per_second: run.failures_per_second + F64(extra),
+      response_seconds: F64(run.clients) / rate,
+    }
+  })
+
+  expect examine(padded).fit == examine(runs).fit
+}
+
+fn expect_finite(runs: [Run]) {
+  report = examine(runs)
+  text = "{report.levels} {report.bottleneck} {report.fit} {report}"
+  expect report.findings.size == runs.size
+  expect not text.contains("NaN") and not text.contains("Infinity")
+}
+
+test "no numbers make a conclusion infinite" (numbers: List<(Int, F64, F64, F64, F64)>) {
+  expect_finite(numbers.map(((clients, rate, failures_per_second, utilization, capacity)) => Run {
+    clients,
+    requests_per_second: rate,
+    failures_per_second,
+    response_seconds: F64(clients) / rate,
+    pause_seconds: 0.0,
+    resources: [Usage { resource: "cpu", utilization, capacity }],
+  }))
+}
+
+test "nor do loads and rates at the ends of their ranges" {
+  loads = each<[Int; 3]>([1, 2, 3], [1, 1 << 30, 1 << 59], [1 << 59, (1 << 59) + 1, (1 << 59) + 2])
+  rates = [each(1e-18, 1.0, 1e18), each(1e-18, 1.0, 1e18), each(1e-18, 1.0, 1e18)]
+  failed = each(0.0, 1.0 - F64.epsilon())
+  expect_finite(List.filled_by(3, i => Run {
+    clients: loads[i],
+    requests_per_second: rates[i],
+    failures_per_second: failed * rates[i],
+    response_seconds: F64(loads[i]) / rates[i],
+    pause_seconds: 0.0,
+    resources: [Usage { resource: "cpu", utilization: 1e-320 }],
+  }))
+}
