@@ -1,5 +1,6 @@
 // Decides whether the numbers of one run can all be true.
 
+import ./rules { can_be_true, resources_can_be_true, traffic_can_be_true }
 import ./run { Run, Usage }
 import ./words
 
@@ -39,11 +40,15 @@ pub type Inconsistency =
 
 // Lists what's wrong with a run.
 pub fn inconsistencies(run: Run, tolerance: Tolerance) -> List<Inconsistency> {
+  claim result.is_empty() == can_be_true(run, tolerance)
+
   in_traffic(run, tolerance) + in_resources(run.resources, tolerance)
 }
 
 // The identities are only tried on numbers that make sense alone.
 fn in_traffic(run: Run, tolerance: Tolerance) -> List<Inconsistency> {
+  claim result.is_empty() == traffic_can_be_true(run, tolerance)
+
   unusable = bad_numbers(run)
   if not unusable.is_empty() { return unusable }
   if run.failures_per_second > run.requests_per_second { return [:more_failures_than_requests] }
@@ -85,8 +90,15 @@ fn mismatch(reported: F64, implied: F64, tolerance: Tolerance) -> Mismatch? {
 }
 
 fn in_resources(resources: [Usage], tolerance: Tolerance) -> List<Inconsistency> {
+  claim result.is_empty() == resources_can_be_true(resources, tolerance)
+
   var found = List<Inconsistency>(), seen = Set<Text>()
-  for usage in resources {
+  for at, usage in resources {
+    invariant found.is_empty() == resources_can_be_true(resources[..at], tolerance)
+    invariant every name: Text {
+      seen.has(name) == any earlier in resources[..at] { earlier.resource == name }
+    }
+
     if seen.has(usage.resource) { found.push(:repeated_resource(usage.resource)) }
     seen.add(usage.resource)
 

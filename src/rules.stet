@@ -1,0 +1,46 @@
+// What it means for a run's numbers to be consistent. The audit is proved against this, so it's
+// written out from the run's fields, and calls none of the code.
+
+import ./run { Run, Usage }
+
+pub spec fn can_be_true(run: Run, tolerance: F64) -> Bool {
+  traffic_can_be_true(run, tolerance) and resources_can_be_true(run.resources, tolerance)
+}
+
+pub spec fn traffic_can_be_true(run: Run, tolerance: F64) -> Bool {
+  rate = run.requests_per_second
+  failures = run.failures_per_second
+  waiting = if run.failure_seconds is some(seconds) {
+    (rate - failures) * run.response_seconds + failures * seconds
+  } else {
+    rate * run.response_seconds
+  }
+
+  run.clients >= 1
+    and is_measurement(rate)
+    and 0.0 <= failures <= rate
+    and is_measurement(run.response_seconds)
+    and is_measurement(run.pause_seconds)
+    and (if run.failure_seconds is some(seconds) { is_measurement(seconds) } else { true })
+    and agrees(F64(run.clients), waiting + rate * run.pause_seconds, tolerance)
+    and (if run.in_progress is some(count) {
+      is_measurement(count) and agrees(count, waiting, tolerance)
+    } else {
+      true
+    })
+}
+
+pub spec fn resources_can_be_true(resources: [Usage], tolerance: F64) -> Bool {
+  every i, usage in resources {
+    0.0 < usage.capacity <= 1e18
+      and is_measurement(usage.utilization)
+      and usage.utilization <= 1.0 + tolerance
+      and every j in 0..i { resources[j].resource != usage.resource }
+  }
+}
+
+spec fn is_measurement(number: F64) -> Bool { 0.0 <= number <= 1e18 }
+
+spec fn agrees(reported: F64, implied: F64, tolerance: F64) -> Bool {
+  (implied - reported).abs() <= tolerance * reported
+}
