@@ -11,6 +11,7 @@ import ./src/doubts
 import ./src/levels as loads
 import ./src/pauses
 import ./src/peak as peaks
+import ./src/rules { can_be_true, is_within }
 import ./src/run as input
 import ./src/summary
 
@@ -73,6 +74,49 @@ Report is Shown {
 // Examines the runs of one system under one workload. They may be in any order, and may repeat a
 // load.
 pub fn examine(runs: [Run], options: Options = Options {}) -> Report {
+  // Every run is used or excluded by name. It's used if its numbers can be true and it's
+  // comparable.
+  claim result.findings.size == runs.size
+  claim every i, finding in result.findings { identical(finding.run, runs[i]) }
+  claim every finding in result.findings {
+    if finding.verdict is :excluded(reasons) { reasons.size > 0 }
+  }
+
+  claim every finding in result.findings {
+    (finding.verdict is :used(_))
+      == (can_be_true(finding.run, options.tolerance)
+        and is_comparable(finding.run, result.pause_seconds, options.tolerance))
+  }
+
+  // The levels are the distinct loads of the runs that were used.
+  claim every i in 1..result.levels.size { result.levels[i - 1].clients < result.levels[i].clients }
+  claim every level in result.levels {
+    any finding in result.findings {
+      finding.verdict is :used(_) and finding.run.clients == level.clients
+    }
+  }
+
+  claim every finding in result.findings {
+    if finding.verdict is :used(_) {
+      result.levels.any(level => level.clients == finding.run.clients)
+    }
+  }
+
+  // A curve needs three of them, and a peak outside them is labeled.
+  spec productive = result.levels.filter(level => level.useful_throughput > 0.0)
+  claim (result.fit is :too_few_loads(_)) == (productive.size < 3)
+  claim if result.fit is :fitted(_, peak) {
+    match peak {
+      :confirmed(at) | :unconfirmed(at) => is_within(at.clients, productive)
+      :extrapolated(at) => not is_within(at.clients, productive)
+      :absent => true
+    }
+  }
+
+  claim if result.bottleneck is :saturated(busiest, _) {
+    busiest.demand.utilization >= options.saturation
+  }
+
   pause_seconds = required_pause(runs, options)
   used = runs.filter(run => reasons_to_exclude(run, pause_seconds, options.tolerance).is_empty())
   levels = loads.levels_of(used)
@@ -109,4 +153,8 @@ fn fit_of(levels: [Level], decline: Decline?, tolerance: Tolerance) -> Fit {
   if productive.size < law.parameter_count { return :too_few_loads(productive.size) }
   curve = law.fit(productive) else return :too_steep
   :fitted(curve, peaks.of(curve, productive, decline, tolerance))
+}
+
+spec fn is_comparable(run: Run, pause_seconds: F64?, tolerance: Tolerance) -> Bool {
+  if pause_seconds is some(pause) { pauses.fits(run, pause, tolerance) } else { true }
 }

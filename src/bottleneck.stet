@@ -19,6 +19,12 @@ pub type Bottleneck =
 // The levels go from the lightest to the heaviest. The first saturation is the one that counts,
 // because whatever saturates later may only be a symptom, such as a CPU that spins on a full pool.
 pub fn find(levels: [Level], saturation: Saturation) -> Bottleneck {
+  claim (result is :saturated(_, _)) == any level in levels {
+    any demand in level.demands { demand.utilization >= saturation }
+  }
+
+  claim if result is :saturated(busiest, _) { busiest.demand.utilization >= saturation }
+
   var closest: Reading? = none
   for level in levels {
     demand = level.demands.max_by(each => each.utilization) else continue

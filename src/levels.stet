@@ -41,6 +41,15 @@ data Totals {
 
 // Returns a level for each distinct client count, from the lightest to the heaviest.
 pub fn levels_of(runs: [Run]) -> List<Level> {
+  claim every i in 1..result.size { result[i - 1].clients < result[i].clients }
+  claim every level in result {
+    any run in runs { run.clients == level.clients }
+  }
+
+  claim every run in runs {
+    any level in result { level.clients == run.clients }
+  }
+
   repeats = runs.group_by(run => run.clients)
   var loads = runs.map(run => run.clients)
   loads.sort()
@@ -49,6 +58,8 @@ pub fn levels_of(runs: [Run]) -> List<Level> {
 }
 
 fn level_of(clients: Int, repeats: [Run]) -> Level {
+  claim result.clients == clients
+
   Level {
     clients,
     run_count: repeats.size,

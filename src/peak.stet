@@ -3,6 +3,7 @@
 import ./audit { Tolerance }
 import ./curve { Curve }
 import ./levels { Level }
+import ./rules { is_within }
 
 pub data Point { clients: F64, useful_throughput: F64 }
 
@@ -31,6 +32,12 @@ pub fn decline(levels: [Level], tolerance: Tolerance) -> Decline? {
 
 // Labels the peak of a curve that was fitted to these levels.
 pub fn of(curve: Curve, fitted: [Level], fall: Decline?, tolerance: Tolerance) -> Peak {
+  claim match result {
+    :confirmed(at) | :unconfirmed(at) => is_within(at.clients, fitted)
+    :extrapolated(at) => not is_within(at.clients, fitted)
+    :absent => curve.coordination == 0.0
+  }
+
   point = highest_point(curve) else return :absent
   below =
     fitted.last_where(level => F64(level.clients) <= point.clients) else return :extrapolated(point)

@@ -1,6 +1,7 @@
-// What it means for a run's numbers to be consistent. The audit is proved against this, so it's
-// written out from the run's fields, and calls none of the code.
+// The terms that the claims use. The code is proved against these, so they're written out from the
+// records' fields, and call none of it.
 
+import ./levels { Level }
 import ./run { Run, Usage }
 
 pub spec fn can_be_true(run: Run, tolerance: F64) -> Bool {
@@ -43,4 +44,9 @@ spec fn is_measurement(number: F64) -> Bool { 0.0 <= number <= 1e18 }
 
 spec fn agrees(reported: F64, implied: F64, tolerance: F64) -> Bool {
   (implied - reported).abs() <= tolerance * reported
+}
+
+pub spec fn is_within(load: F64, levels: [Level]) -> Bool {
+  (any level in levels { F64(level.clients) <= load })
+    and any level in levels { F64(level.clients) >= load }
 }
