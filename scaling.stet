@@ -11,7 +11,7 @@ import ./src/doubts
 import ./src/levels as loads
 import ./src/pauses
 import ./src/peak as peaks
-import ./src/rules { can_be_true, is_within }
+import ./src/rules { can_be_true, is_within, mean_successes }
 import ./src/run as input
 import ./src/summary
 
@@ -100,6 +100,18 @@ pub fn examine(runs: [Run], options: Options = Options {}) -> Report {
     if finding.verdict is :used(_) {
       result.levels.any(level => level.clients == finding.run.clients)
     }
+  }
+
+  // Neither a failed request nor an excluded run adds to a level's throughput.
+  spec usable = runs.filter(
+    run => can_be_true(run, options.tolerance)
+      and is_comparable(run, result.pause_seconds, options.tolerance)
+  )
+  claim every level in result.levels {
+    identical(
+      level.useful_throughput,
+      mean_successes(usable.filter(run => run.clients == level.clients)),
+    )
   }
 
   // A curve needs three of them, and a peak outside them is labeled.

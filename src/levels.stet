@@ -2,8 +2,7 @@
 //
 // These functions expect runs that have passed the audit, so no throughput is zero.
 
-import math
-
+import ./rules { mean_successes }
 import ./run { Run }
 
 // The runs that had one client count.
@@ -50,7 +49,18 @@ pub fn levels_of(runs: [Run]) -> List<Level> {
     any level in result { level.clients == run.clients }
   }
 
+  claim every level in result {
+    identical(
+      level.useful_throughput,
+      mean_successes(runs.filter(run => run.clients == level.clients)),
+    )
+  }
+
   repeats = runs.group_by(run => run.clients)
+  prove every clients, group in repeats {
+    identical(group, runs.filter(run => run.clients == clients))
+  }
+
   var loads = runs.map(run => run.clients)
   loads.sort()
   loads.dedup()
@@ -59,11 +69,12 @@ pub fn levels_of(runs: [Run]) -> List<Level> {
 
 fn level_of(clients: Int, repeats: [Run]) -> Level {
   claim result.clients == clients
+  claim identical(result.useful_throughput, mean_successes(repeats))
 
   Level {
     clients,
     run_count: repeats.size,
-    useful_throughput: math.sum_of(repeats, run => run.useful_throughput()) / F64(repeats.size),
+    useful_throughput: repeats.sum(run => run.useful_throughput()) / F64(repeats.size),
     demands: demands_of(repeats),
   }
 }

@@ -50,3 +50,7 @@ pub spec fn is_within(load: F64, levels: [Level]) -> Bool {
   (any level in levels { F64(level.clients) <= load })
     and any level in levels { F64(level.clients) >= load }
 }
+
+pub spec fn mean_successes(runs: [Run]) -> F64 {
+  runs.sum(run => run.requests_per_second - run.failures_per_second) / F64(runs.size)
+}
