@@ -27,6 +27,7 @@ pub type Saturation = limits.Saturation
 pub type Bottleneck = limits.Bottleneck
 pub type Reading = limits.Reading
 pub type Curve = law.Curve
+pub type Load = law.Load
 pub type Shares = law.Shares
 pub type Peak = peaks.Peak
 pub type Point = peaks.Point

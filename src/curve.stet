@@ -7,6 +7,9 @@ import ./levels { Level }
 
 pub const parameter_count = 3
 
+// A number of clients, which needn't be whole. Below one, the law's costs would be negative.
+pub type Load = F64 where it >= 1.0
+
 pub data Curve {
   // The useful throughput of one client, which has nobody to compete with.
   solo_throughput: F64,
@@ -20,12 +23,12 @@ pub data Curve {
 pub data Shares { delivered: F64, contention: F64, coordination: F64 }
 
 // The useful throughput that the curve predicts. It's only a guess outside the fitted loads.
-pub fn Curve.throughput(self, clients: F64) -> F64 {
+pub fn Curve.throughput(self, clients: Load) -> F64 {
   @solo_throughput * clients * @shares(clients).delivered
 }
 
-// Separates the losses at a load, which should be at least one client.
-pub fn Curve.shares(self, clients: F64) -> Shares {
+// Separates the losses at a load.
+pub fn Curve.shares(self, clients: Load) -> Shares {
   queueing = @contention * (clients - 1.0)
   coordinating = @coordination * clients * (clients - 1.0)
   whole = 1.0 + queueing + coordinating

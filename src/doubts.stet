@@ -1,7 +1,7 @@
 // Finds what's suspect about a run that was used. Each of these can be true, so none excludes it.
 
 import ./audit { Tolerance }
-import ./curve { Curve }
+import ./curve { Curve, Load }
 import ./run { Run }
 import ./words
 
@@ -21,7 +21,8 @@ pub fn about(run: Run, curve: Curve?, tolerance: Tolerance) -> List<Doubt> {
     }
   }
 
-  if curve?.throughput(F64(run.clients)) is some(predicted)
+  load = Load.of(F64(run.clients)) else panic("a run that's used has a client")
+  if curve?.throughput(load) is some(predicted)
       and not run.useful_throughput().is_near(predicted, tolerance * predicted) {
     found.push(:off_curve(predicted))
   }

@@ -1,11 +1,11 @@
 // Finds the load beyond which more clients hurt, and says how far the measurements support it.
 
 import ./audit { Tolerance }
-import ./curve { Curve }
+import ./curve { Curve, Load }
 import ./levels { Level }
 import ./rules { is_within }
 
-pub data Point { clients: F64, useful_throughput: F64 }
+pub data Point { clients: Load, useful_throughput: F64 }
 
 // Where the curve is highest.
 pub type Peak =
@@ -56,7 +56,8 @@ fn highest_point(curve: Curve) -> Point? {
 
   // A curve that falls from the start is highest at one client, which is the lightest load there
   // is.
-  clients = max(((1.0 - curve.contention) / curve.coordination).sqrt(), 1.0)
+  top = ((1.0 - curve.contention) / curve.coordination).sqrt()
+  clients = if top > 1.0 { top } else { 1.0 }
   Point { clients, useful_throughput: curve.throughput(clients) }
 }
 

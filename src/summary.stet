@@ -3,7 +3,7 @@
 import unicode
 
 import ../scaling { Bottleneck, Curve, Decline, Finding, Fit, Level, Peak, Point, Reading, Report }
-import ./curve { parameter_count }
+import ./curve { Load, parameter_count }
 import ./words { clients, name, number, percent, seconds }
 
 pub fn of(report: Report) -> Text {
@@ -92,7 +92,7 @@ fn fit(found: Fit, levels: [Level]) -> Text {
 
 fn costs(curve: Curve, fitted: [Level]) -> Text {
   heaviest = fitted.last() else panic("a curve is fitted to some levels")
-  shares = curve.shares(F64(heaviest.clients))
+  shares = curve.shares(Load.of(F64(heaviest.clients)) else panic("a level has a client"))
   var text = "Curve: {number(curve.solo_throughput)}/s for one client, contention {number(curve.contention)}, coordination {number(curve.coordination)}"
   text.add(
     "\n  At {clients(heaviest.clients)}, contention takes {percent(shares.contention)} of linear scaling, and coordination {percent(shares.coordination)}."
