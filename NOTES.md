@@ -24,3 +24,5 @@ SPEC.md is a short brief. These are the readings that were chosen, for the owner
 - Contention is from 0 to 1, and coordination is never negative. A peak below the lightest load is extrapolation too, and no peak is put below one client.
 - A peak is confirmed if the heaviest load falls short of the best by more than the tolerance, and one of the two fitted loads around the peak doesn't.
 - A run that's off the curve is still fitted, so a large outlier can make its neighbors suspect too.
+- With mixed pauses allowed, runs that have the same client count are one load, whatever their pauses.
+- The printed report calls an unnamed run by its position, from 1, and replaces control characters in names.

@@ -1,4 +1,5 @@
-// Cross-checks load test results against queueing identities.
+// Cross-checks load test results against queueing identities, finds the limiting resource, and
+// separates contention from the cost of coordination. Start with `examine`.
 
 pub module
 

@@ -25,7 +25,7 @@ pub data Mismatch { reported: F64, implied: F64 }
 
 // A reason to exclude a run.
 pub type Inconsistency =
-  // A number is negative, NaN or above 1e18, or a client count or a capacity is zero.
+  // A measurement is negative, NaN or above 1e18, or a client count or a capacity is zero.
   | bad_number(Field)
   | more_failures_than_requests
   // The client count isn't throughput multiplied by the sum of response time and pause.

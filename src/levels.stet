@@ -15,7 +15,7 @@ pub data Level {
   demands: List<Demand>,
 }
 
-// No curve reaches zero, so a load at which everything failed can't help to choose one.
+// Says whether any request succeeded. Only such levels are fitted, since no curve reaches zero.
 pub fn Level.has_successes(self) -> Bool { @useful_throughput > 0.0 }
 
 // What one resource did at one load, over the runs that measured it.
