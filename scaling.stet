@@ -116,7 +116,7 @@ pub fn examine(runs: [Run], options: Options = Options {}) -> Report {
     )
   }
 
-  // A curve needs three of them, and a peak outside them is labeled.
+  // A curve needs three levels with successes, and a peak outside them is labeled.
   spec productive = result.levels.filter(level => level.useful_throughput > 0.0)
   claim (result.fit is :too_few_loads(_)) == (productive.size < 3)
   claim if result.fit is :fitted(_, peak) {
@@ -127,8 +127,9 @@ pub fn examine(runs: [Run], options: Options = Options {}) -> Report {
     }
   }
 
-  claim if result.bottleneck is :saturated(busiest, _) {
+  claim if result.bottleneck is :saturated(busiest, others) {
     busiest.demand.utilization >= options.saturation
+      and others.all(other => other.utilization >= options.saturation)
   }
 
   pause_seconds = required_pause(runs, options)

@@ -23,7 +23,10 @@ pub fn find(levels: [Level], saturation: Saturation) -> Bottleneck {
     any demand in level.demands { demand.utilization >= saturation }
   }
 
-  claim if result is :saturated(busiest, _) { busiest.demand.utilization >= saturation }
+  claim if result is :saturated(busiest, others) {
+    busiest.demand.utilization >= saturation
+      and others.all(other => other.utilization >= saturation)
+  }
 
   var closest: Reading? = none
   for level in levels {
