@@ -4,10 +4,9 @@
 pub fn number(x: F64) -> Text {
   magnitude = x.abs().log10().floor().to_int(-400, 400) else return "{x}"
   digits = x.to_fixed((2 - magnitude).clamp(0, 100))
-  if not digits.contains(".") { return digits }
-  var trimmed = digits
-  while trimmed.ends_with("0") { _ = trimmed.pop() }
-  trimmed.trim_suffix(".")
+
+  // Reading the digits back drops their trailing zeros.
+  (digits.to_float() else panic("to_fixed writes a number")).without_exponent()
 }
 
 pub fn percent(fraction: F64) -> Text { "{(100.0 * fraction).round_to(1)}%" }
