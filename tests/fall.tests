@@ -1,0 +1,61 @@
+// Tries the peak on load tests in which useful throughput fell and stayed down.
+
+import scaling { Options, Report, Run, examine }
+
+import ../src/samples { failing, steady }
+
+fn base() -> List<Run> {
+  [steady(1, 100.0), steady(8, 700.0), steady(16, 1230.0), steady(32, 1975.0)]
+}
+
+// A run that finishes 5000 requests/s, of which only a few succeed.
+fn collapsed(clients: Int, successes: F64) -> Run {
+  failing(steady(clients, 5000.0), 5000.0 - successes)
+}
+
+fn peak_line(report: Report) -> Text {
+  "{report}".lines().first_where(line => line.starts_with("Peak")) else panic("no peak line")
+}
+
+test "the peak isn't put beyond a collapse, or denied" {
+  heavier = each<List<Run>>(
+    [collapsed(64, 10.0)],
+    [collapsed(64, 0.0)],
+    [collapsed(64, 10.0), collapsed(96, 1.0)],
+  )
+
+  expect peak_line(examine(base() + heavier))
+    == "Peak (measured): 1975/s at 32 clients. Throughput had fallen by 64 clients, and the curve doesn't follow that."
+}
+
+test "a dip isn't the fall if throughput recovers to within the tolerance" {
+  runs = base() + [steady(34, 1500.0), steady(36, 1950.0), collapsed(40, 10.0)]
+  (tolerance, fall) = each((0.05, 40), (0.01, 34))
+  expect peak_line(examine(runs, Options { tolerance }))
+    == "Peak (measured): 1975/s at 32 clients. Throughput had fallen by {fall} clients, and the curve doesn't follow that."
+}
+
+test "a curve that follows the fall keeps its peak" {
+  expect peak_line(examine(base() + [collapsed(64, 100.0)]))
+    == "Peak: about 1780/s at a load of 36.4. More clients appear to hurt."
+}
+
+test "an extrapolated peak stands only if it's before the fall" {
+  rising = [steady(1, 100.0), steady(8, 609.0), steady(32, 1129.0)]
+  expect examine(rising + [failing(steady(64, 1000.0), 1000.0)]).fit
+      is :fitted(_, :extrapolated(point))
+    and point.clients.is_near(40.04, 0.005)
+  expect peak_line(examine(rising + [failing(steady(40, 1000.0), 1000.0)]))
+    == "Peak (measured): 1129/s at 32 clients. Throughput had fallen by 40 clients, and the curve doesn't follow that."
+}
+
+test "with no decline, there may be no peak" {
+  report = examine(base())
+  expect report.decline is none and report.fit is :fitted(_, :absent)
+}
+
+test "with no curve, a collapse is only a decline" {
+  report = examine([steady(1, 100.0), steady(8, 700.0), collapsed(64, 0.0)])
+  expect report.fit == :too_few_loads(2)
+  expect report.decline?.best.clients == 8 and report.decline?.heaviest.clients == 64
+}
