@@ -12,7 +12,7 @@ import ./src/doubts
 import ./src/levels as loads
 import ./src/pauses
 import ./src/peak as peaks
-import ./src/rules { can_be_true, is_within, mean_successes }
+import ./src/rules { can_be_true, is_before, is_within, mean_successes, stays_down }
 import ./src/run as input
 import ./src/summary
 
@@ -124,6 +124,15 @@ pub fn examine(runs: [Run], options: Options = Options {}) -> Report {
       :confirmed(at) | :unconfirmed(at) => is_within(at.clients, productive)
       :extrapolated(at) => not is_within(at.clients, productive)
       :absent => true
+    }
+  }
+
+  // Once throughput has fallen and stayed down, there's a peak, and it's at a lighter load.
+  claim if result.fit is :fitted(_, peak) {
+    every level in result.levels {
+      if stays_down(level.clients, result.levels, options.tolerance) {
+        is_before(peak, level.clients)
+      }
     }
   }
 

@@ -2,6 +2,7 @@
 // records' fields, and call none of it.
 
 import ./levels { Level }
+import ./peak { Peak }
 import ./run { Run, Usage }
 
 pub spec fn can_be_true(run: Run, tolerance: F64) -> Bool {
@@ -49,6 +50,24 @@ spec fn agrees(reported: F64, implied: F64, tolerance: F64) -> Bool {
 pub spec fn is_within(load: F64, levels: [Level]) -> Bool {
   (any level in levels { F64(level.clients) <= load })
     and any level in levels { F64(level.clients) >= load }
+}
+
+// Says whether this load and every heavier one fall short of the best by more than the tolerance.
+pub spec fn stays_down(load: Int, levels: [Level], tolerance: F64) -> Bool {
+  best = levels.max_by(level => level.useful_throughput) else return false
+  every level in levels {
+    if level.clients >= load {
+      level.useful_throughput < (1.0 - tolerance) * best.useful_throughput
+    }
+  }
+}
+
+// Says whether there's a peak, and it's at a lighter load than this.
+pub spec fn is_before(peak: Peak, load: Int) -> Bool {
+  match peak {
+    :confirmed(at) | :unconfirmed(at) | :extrapolated(at) => at.clients < F64(load)
+    :absent => false
+  }
 }
 
 pub spec fn mean_successes(runs: [Run]) -> F64 {
