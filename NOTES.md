@@ -15,14 +15,16 @@ SPEC.md is a short brief. These are the readings that were chosen, for the owner
 4. A peak outside the loads that I measured is labeled as extrapolation.
 5. No curve is fitted from fewer than three distinct loads, however often each was repeated.
 6. I'm told that a resource is the limit only if it was measured to be saturated.
+7. Once useful throughput was measured to fall and stay down, I'm never told that the peak is at or beyond that load, or that there's none.
 
 ## Other rules
 - The prevailing pause is the one that the most consistent runs fit, and the shortest in a tie. A run fits a pause that's off by no more than the tolerance times the interval between a client's requests.
 - Repeats of a load are averaged before anything is concluded, so a resource is saturated only if its mean utilization at a load is.
 - Among equally busy resources, the one that's named is at the lighter load, and then first by name.
-- Each load has the same weight in the fit, however often it was repeated. A load at which everything failed isn't fitted, and counts toward neither the three loads nor the measured range.
+- Each load has the same weight in the fit, however often it was repeated. A load at which everything failed isn't fitted, and counts toward neither the three loads nor the measured range. It does count toward the decline and the fall.
 - Contention is from 0 to 1, and coordination is never negative. A peak below the lightest load is extrapolation too, and no peak is put below one client.
-- A peak is confirmed if the heaviest load falls short of the best by more than the tolerance, and one of the two fitted loads around the peak doesn't.
+- The best load is the one with the most useful throughput, and the lightest in a tie.
+- A peak before the fall is confirmed if it's in the measured range, and one of the two fitted loads around it doesn't fall short of the best by more than the tolerance.
 - A run that's off the curve is still fitted, so a large outlier can make its neighbors suspect too.
 - With mixed pauses allowed, runs that have the same client count are one load, whatever their pauses.
 - The printed report calls an unnamed run by its position, from 1, and replaces control characters in names.

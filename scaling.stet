@@ -12,7 +12,7 @@ import ./src/doubts
 import ./src/levels as loads
 import ./src/pauses
 import ./src/peak as peaks
-import ./src/rules { can_be_true, is_before, is_within, mean_successes, stays_down }
+import ./src/rules { can_be_true, is_before, is_best, is_fall, is_within, mean_successes }
 import ./src/run as input
 import ./src/summary
 
@@ -32,6 +32,7 @@ pub type Load = law.Load
 pub type Shares = law.Shares
 pub type Peak = peaks.Peak
 pub type Point = peaks.Point
+pub type Measured = peaks.Measured
 pub type Decline = peaks.Decline
 pub type Doubt = doubts.Doubt
 
@@ -123,17 +124,20 @@ pub fn examine(runs: [Run], options: Options = Options {}) -> Report {
     match peak {
       :confirmed(at) | :unconfirmed(at) => is_within(at.clients, productive)
       :extrapolated(at) => not is_within(at.clients, productive)
+      :measured(best) => productive.any(level => level.clients == best.clients)
       :absent => true
     }
   }
 
-  // Once throughput has fallen and stayed down, there's a peak, and it's at a lighter load.
+  // Once throughput has fallen and stayed down, there's a peak, and it's before the fall.
   claim if result.fit is :fitted(_, peak) {
     every level in result.levels {
-      if stays_down(level.clients, result.levels, options.tolerance) {
-        is_before(peak, level.clients)
-      }
+      if is_fall(level.clients, result.levels, options.tolerance) { is_before(peak, level.clients) }
     }
+  }
+
+  claim if result.fit is :fitted(_, :measured(best)) {
+    is_best(best, result.levels) and is_fall(best.fall, result.levels, options.tolerance)
   }
 
   claim if result.bottleneck is :saturated(busiest, others) {
@@ -146,7 +150,15 @@ pub fn examine(runs: [Run], options: Options = Options {}) -> Report {
   levels = loads.levels_of(used)
   bottleneck = limits.find(levels, options.saturation)
   decline = peaks.decline(levels, options.tolerance)
-  fit = fit_of(levels, decline, options.tolerance)
+  measured = peaks.as_measured(levels, options.tolerance)
+  fit = fit_of(levels, measured, options.tolerance)
+  prove if fit is :fitted(_, _) { levels.any(level => level.useful_throughput > 0.0) }
+  prove if fit is :fitted(_, :measured(best)) { identical(measured, best) }
+  prove if fit is :fitted(_, peak) and measured is some(best) { is_before(peak, best.fall) }
+  prove if fit is :fitted(_, _) and measured is some(best) {
+    is_fall(best.fall, levels, options.tolerance)
+  }
+
   curve: Curve? = if fit is :fitted(fitted, _) { fitted } else { none }
   findings = runs.map(run => {
     found = reasons_to_exclude(run, pause_seconds, options.tolerance)
@@ -172,11 +184,11 @@ fn reasons_to_exclude(run: Run, pause_seconds: F64?, tolerance: Tolerance) -> Li
   found
 }
 
-fn fit_of(levels: [Level], decline: Decline?, tolerance: Tolerance) -> Fit {
+fn fit_of(levels: [Level], measured: Measured?, tolerance: Tolerance) -> Fit {
   productive = levels.filter(level => level.has_successes())
   if productive.size < law.parameter_count { return :too_few_loads(productive.size) }
   curve = law.fit(productive) else return :too_steep
-  :fitted(curve, peaks.of(curve, productive, decline, tolerance))
+  :fitted(curve, peaks.of(curve, productive, measured, tolerance))
 }
 
 spec fn is_comparable(run: Run, pause_seconds: F64?, tolerance: Tolerance) -> Bool {

@@ -3,11 +3,15 @@
 import ./audit { Tolerance }
 import ./curve { Curve, Load }
 import ./levels { Level }
-import ./rules { is_within }
+import ./rules { is_before, is_best, is_fall, is_highest, is_within, stays_down }
 
 pub data Point { clients: Load, useful_throughput: F64 }
 
-// Where the curve is highest.
+// The best load that was measured, and the fall: the lightest load from which useful throughput
+// stayed down.
+pub data Measured { clients: Int, useful_throughput: F64, fall: Int }
+
+// Where the curve is highest, unless the measurements rule that out.
 pub type Peak =
   // It's among the fitted loads, and throughput was measured to be high near it and to fall later.
   | confirmed(Point)
@@ -18,6 +22,8 @@ pub type Peak =
   | extrapolated(Point)
   // No cost of coordination was found, so the curve never falls.
   | absent
+  // Throughput fell and stayed down, but the curve has no peak before the fall.
+  | measured(Measured)
 
 // A fall in useful throughput that was measured, and so depends on no curve.
 pub data Decline { best: Level, heaviest: Level }
@@ -27,23 +33,100 @@ pub data Decline { best: Level, heaviest: Level }
 pub fn decline(levels: [Level], tolerance: Tolerance) -> Decline? {
   best = try levels.max_by(level => level.useful_throughput)
   heaviest = try levels.last()
-  if falls_short(heaviest, best, tolerance) { Decline { best, heaviest } } else { none }
+  if falls_short(heaviest, best.useful_throughput, tolerance) {
+    Decline { best, heaviest }
+  } else {
+    none
+  }
 }
 
-// Labels the peak of a curve that was fitted to these levels.
-pub fn of(curve: Curve, fitted: [Level], fall: Decline?, tolerance: Tolerance) -> Peak {
+// Returns the best load and the fall, if there's a decline. It needs all the levels, from the
+// lightest to the heaviest, since one at which everything failed isn't fitted but may be the fall.
+pub fn as_measured(levels: [Level], tolerance: Tolerance) -> Measured? {
+  proved require every i in 1..levels.size { levels[i - 1].clients < levels[i].clients }
+
+  spec has_successes = levels.any(level => level.useful_throughput > 0.0)
+  claim every level in levels {
+    if has_successes and is_fall(level.clients, levels, tolerance) {
+      result is some(found) and found.fall == level.clients
+    }
+  }
+
+  claim if has_successes and result is some(found) {
+    is_best(found, levels)
+      and is_fall(found.fall, levels, tolerance)
+      and found.useful_throughput > 0.0
+      and found.clients < found.fall
+  }
+
+  best = try levels.max_by(level => level.useful_throughput)
+  prove if has_successes {
+    best.useful_throughput > 0.0 and not falls_short(best, best.useful_throughput, tolerance)
+  }
+
+  prove is_highest(best.useful_throughput, levels)
+  prove every level in levels {
+    if has_successes and level.useful_throughput >= best.useful_throughput {
+      identical(level.useful_throughput, best.useful_throughput)
+    }
+  }
+
+  last_high =
+    try levels.find_last_where(level => not falls_short(level, best.useful_throughput, tolerance))
+  prove every i in 0..levels.size {
+    every j in 0..i { levels[j].clients < levels[i].clients }
+  }
+
+  prove if has_successes { best.clients <= levels[last_high].clients }
+  prove every level in levels {
+    if has_successes and level.clients <= levels[last_high].clients {
+      not stays_down(level.clients, levels, tolerance)
+    }
+  }
+
+  fall = try levels.get(last_high + 1)
+  prove every level in levels {
+    level.clients <= levels[last_high].clients or level.clients >= fall.clients
+  }
+
+  prove every i, level in levels {
+    if level.clients >= fall.clients { i > last_high }
+  }
+
+  prove every level in levels {
+    if level.clients >= fall.clients {
+      level.useful_throughput < (1.0 - tolerance) * best.useful_throughput
+    }
+  }
+
+  prove stays_down(fall.clients, levels, tolerance)
+  prove if has_successes { is_fall(fall.clients, levels, tolerance) }
+  Measured { clients: best.clients, useful_throughput: best.useful_throughput, fall: fall.clients }
+}
+
+// Labels the peak of a curve that was fitted to these levels, or returns the measured one if the
+// curve has none before the fall.
+pub fn of(curve: Curve, fitted: [Level], measured: Measured?, tolerance: Tolerance) -> Peak {
   claim match result {
     :confirmed(at) | :unconfirmed(at) => is_within(at.clients, fitted)
     :extrapolated(at) => not is_within(at.clients, fitted)
     :absent => curve.coordination == 0.0
+    :measured(best) => identical(measured, best)
   }
 
-  point = highest_point(curve) else return :absent
+  claim if measured is some(best) and best.clients < best.fall { is_before(result, best.fall) }
+
+  top = highest_point(curve)
+  if measured is some(best) and not (top is some(at) and at.clients < F64(best.fall)) {
+    return :measured(best)
+  }
+
+  point = top else return :absent
   below =
     fitted.last_where(level => F64(level.clients) <= point.clients) else return :extrapolated(point)
   above = fitted.first_where(level => F64(level.clients) >= point.clients)
     else return :extrapolated(point)
-  Decline { best, .. } = fall else return :unconfirmed(point)
+  best = measured?.useful_throughput else return :unconfirmed(point)
   if falls_short(below, best, tolerance) and falls_short(above, best, tolerance) {
     return :unconfirmed(point)
   }
@@ -61,6 +144,6 @@ fn highest_point(curve: Curve) -> Point? {
   Point { clients, useful_throughput: curve.throughput(clients) }
 }
 
-fn falls_short(level: Level, best: Level, tolerance: Tolerance) -> Bool {
-  level.useful_throughput < (1.0 - tolerance) * best.useful_throughput
+fn falls_short(level: Level, best: F64, tolerance: Tolerance) -> Bool {
+  level.useful_throughput < (1.0 - tolerance) * best
 }

@@ -5,7 +5,9 @@ fn measured(points: [(Int, F64)]) -> List<Level> {
   levels_of(points.map(((clients, throughput)) => steady(clients, throughput)))
 }
 
-fn label(curve: Curve, levels: [Level]) -> Peak { of(curve, levels, decline(levels, 0.05), 0.05) }
+fn label(curve: Curve, levels: [Level]) -> Peak {
+  of(curve, levels, as_measured(levels, 0.05), 0.05)
+}
 
 // This peaks at exactly 16 clients.
 const humped = Curve { solo_throughput: 100.0, contention: 0.0, coordination: 0.00390625 }
@@ -27,6 +29,12 @@ test "a peak with no measured fall after it is unconfirmed" {
 test "a peak that's far from the best measurements is unconfirmed" {
   expect label(humped, measured([(8, 500.0), (20, 600.0), (64, 900.0), (128, 100.0)]))
     is :unconfirmed(_)
+}
+
+test "a peak that's exactly at the fall gives way to the measured one" {
+  expect label(humped, measured([(1, 100.0), (8, 600.0), (16, 300.0)]))
+    == :measured(Measured { clients: 8, useful_throughput: 600.0, fall: 16 })
+  expect label(humped, measured([(1, 100.0), (8, 600.0), (17, 300.0)])) is :confirmed(_)
 }
 
 test "the peak is the top of the curve" {

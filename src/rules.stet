@@ -2,7 +2,7 @@
 // records' fields, and call none of it.
 
 import ./levels { Level }
-import ./peak { Peak }
+import ./peak { Measured, Peak }
 import ./run { Run, Usage }
 
 pub spec fn can_be_true(run: Run, tolerance: F64) -> Bool {
@@ -54,18 +54,41 @@ pub spec fn is_within(load: F64, levels: [Level]) -> Bool {
 
 // Says whether this load and every heavier one fall short of the best by more than the tolerance.
 pub spec fn stays_down(load: Int, levels: [Level], tolerance: F64) -> Bool {
-  best = levels.max_by(level => level.useful_throughput) else return false
-  every level in levels {
-    if level.clients >= load {
-      level.useful_throughput < (1.0 - tolerance) * best.useful_throughput
+  any best in levels {
+    is_highest(best.useful_throughput, levels) and every level in levels {
+      if level.clients >= load {
+        level.useful_throughput < (1.0 - tolerance) * best.useful_throughput
+      }
     }
   }
+}
+
+pub spec fn is_highest(throughput: F64, levels: [Level]) -> Bool {
+  not levels.any(level => level.useful_throughput > throughput)
+}
+
+// The fall is the lightest load that stays down.
+pub spec fn is_fall(load: Int, levels: [Level], tolerance: F64) -> Bool {
+  opaque
+  levels.any(level => level.clients == load)
+    and stays_down(load, levels, tolerance)
+    and every level in levels {
+      if level.clients < load { not stays_down(level.clients, levels, tolerance) }
+    }
+}
+
+// Says whether a peak has the load and the useful throughput of a level that no other exceeds.
+pub spec fn is_best(peak: Measured, levels: [Level]) -> Bool {
+  (any level in levels {
+    level.clients == peak.clients and identical(level.useful_throughput, peak.useful_throughput)
+  }) and is_highest(peak.useful_throughput, levels)
 }
 
 // Says whether there's a peak, and it's at a lighter load than this.
 pub spec fn is_before(peak: Peak, load: Int) -> Bool {
   match peak {
     :confirmed(at) | :unconfirmed(at) | :extrapolated(at) => at.clients < F64(load)
+    :measured(best) => best.clients < load
     :absent => false
   }
 }

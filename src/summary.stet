@@ -112,6 +112,7 @@ fn peak(top: Peak) -> Text {
     :unconfirmed(at) => "Peak (unconfirmed): {point(at)}. The measurements don't bear it out."
     :extrapolated(at) => "Peak (extrapolation): {point(at)}. That's outside the measured range."
     :absent => "Peak: none, since the curve shows no cost of coordination"
+    :measured(best) => "Peak (measured): {number(best.useful_throughput)}/s at {clients(best.clients)}. Throughput had fallen by {clients(best.fall)}, and the curve doesn't follow that."
   }
 }
 

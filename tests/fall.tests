@@ -1,6 +1,6 @@
 // Tries the peak on load tests in which useful throughput fell and stayed down.
 
-import scaling { Options, Report, Run, examine }
+import scaling { Measured, Options, Report, Run, examine }
 
 import ../src/samples { failing, steady }
 
@@ -58,4 +58,50 @@ test "with no curve, a collapse is only a decline" {
   report = examine([steady(1, 100.0), steady(8, 700.0), collapsed(64, 0.0)])
   expect report.fit == :too_few_loads(2)
   expect report.decline?.best.clients == 8 and report.decline?.heaviest.clients == 64
+}
+
+test "a program can read a measured peak, whose load is the lightest of the best" {
+  report = examine(base() + [steady(36, 1975.0), collapsed(40, 0.0)])
+  expect report.fit is :fitted(_, :measured(peak))
+    and peak == Measured { clients: 32, useful_throughput: 1975.0, fall: 40 }
+  expect report.decline?.best.clients == 32
+}
+
+// Each load is double the last. There are few throughputs, so that ties and zeros are common.
+type Hundreds = Int where 0 <= it <= 12
+
+fn doubling(successes: [Hundreds]) -> List<Run> {
+  List.filled_by(successes.size, i => collapsed(1 << i, 100.0 * F64(successes[i])))
+}
+
+// The lightest load such that it and every heavier one fall short of the best.
+fn fall_of(runs: [Run], tolerance: F64) -> Int? {
+  best = try runs.map(run => run.useful_throughput()).max()
+  runs
+    .map(run => run.clients)
+    .first_where(
+      load => runs.all(
+        run => run.clients < load or run.useful_throughput() < (1.0 - tolerance) * best
+      )
+    )
+}
+
+test "a peak is measured exactly when the curve has none before the fall" (
+  successes: [Hundreds; 6],
+) {
+  runs = doubling(successes)
+  tolerance = each(0.05, 0.25)
+  report = examine(runs, Options { tolerance })
+  :fitted(curve, peak) = report.fit else return
+  top = max(((1.0 - curve.contention) / curve.coordination).sqrt(), 1.0)
+  if fall_of(runs, tolerance) is some(fall) and (curve.coordination == 0.0 or top >= F64(fall)) {
+    best = report.decline?.best else panic("a fall is a decline")
+    expect peak == :measured(Measured {
+      clients: best.clients,
+      useful_throughput: best.useful_throughput,
+      fall,
+    })
+  } else {
+    expect peak is not :measured(_)
+  }
 }
