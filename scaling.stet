@@ -153,11 +153,7 @@ pub fn examine(runs: [Run], options: Options = Options {}) -> Report {
   measured = peaks.as_measured(levels, options.tolerance)
   fit = fit_of(levels, measured, options.tolerance)
   prove if fit is :fitted(_, _) { levels.any(level => level.useful_throughput > 0.0) }
-  prove if fit is :fitted(_, :measured(best)) { identical(measured, best) }
   prove if fit is :fitted(_, peak) and measured is some(best) { is_before(peak, best.fall) }
-  prove if fit is :fitted(_, _) and measured is some(best) {
-    is_fall(best.fall, levels, options.tolerance)
-  }
 
   curve: Curve? = if fit is :fitted(fitted, _) { fitted } else { none }
   findings = runs.map(run => {

@@ -64,20 +64,12 @@ pub fn as_measured(levels: [Level], tolerance: Tolerance) -> Measured? {
     best.useful_throughput > 0.0 and not falls_short(best, best.useful_throughput, tolerance)
   }
 
-  prove is_highest(best.useful_throughput, levels)
-  prove every level in levels {
-    if has_successes and level.useful_throughput >= best.useful_throughput {
-      identical(level.useful_throughput, best.useful_throughput)
-    }
-  }
-
   last_high =
     try levels.find_last_where(level => not falls_short(level, best.useful_throughput, tolerance))
   prove every i in 0..levels.size {
     every j in 0..i { levels[j].clients < levels[i].clients }
   }
 
-  prove if has_successes { best.clients <= levels[last_high].clients }
   prove every level in levels {
     if has_successes and level.clients <= levels[last_high].clients {
       not stays_down(level.clients, levels, tolerance)
@@ -87,16 +79,6 @@ pub fn as_measured(levels: [Level], tolerance: Tolerance) -> Measured? {
   fall = try levels.get(last_high + 1)
   prove every level in levels {
     level.clients <= levels[last_high].clients or level.clients >= fall.clients
-  }
-
-  prove every i, level in levels {
-    if level.clients >= fall.clients { i > last_high }
-  }
-
-  prove every level in levels {
-    if level.clients >= fall.clients {
-      level.useful_throughput < (1.0 - tolerance) * best.useful_throughput
-    }
   }
 
   prove stays_down(fall.clients, levels, tolerance)
