@@ -105,3 +105,9 @@ test "a peak is measured exactly when the curve has none before the fall" (
     expect peak is not :measured(_)
   }
 }
+
+test "a peak that's just before the fall isn't printed as the fall" {
+  runs = [steady(1, 100.0), steady(8, 609.0), steady(32, 1128.5), collapsed(40, 0.0)]
+  expect peak_line(examine(runs))
+    == "Peak (extrapolation): about 1144/s at a load of 39.9. That's outside the measured range."
+}
