@@ -2,7 +2,7 @@
 
 import scaling { Measured, Options, Report, Run, examine }
 
-import ../src/samples { failing, steady }
+import ../src/samples { failing, lawful, steady }
 
 fn base() -> List<Run> {
   [steady(1, 100.0), steady(8, 700.0), steady(16, 1230.0), steady(32, 1975.0)]
@@ -110,4 +110,14 @@ test "a peak that's just before the fall isn't printed as the fall" {
   runs = [steady(1, 100.0), steady(8, 609.0), steady(32, 1128.5), collapsed(40, 0.0)]
   expect peak_line(examine(runs))
     == "Peak (extrapolation): about 1144/s at a load of 39.9. That's outside the measured range."
+}
+
+// These falls are on each side of where the printed load loses a decimal place.
+test "a printed peak is close to the curve's, and before the fall" (gap: u8) {
+  fall = each(4, 10, 11, 40, 100, 101, 1000, 12_345)
+  top = F64(fall) - 0.0001 - F64(gap) / 256.0
+  runs = lawful([1, fall / 2, fall - 1], 100.0, 0.0, 1.0 / (top * top)) + [collapsed(fall, 0.0)]
+  (_, rest) = peak_line(examine(runs)).cut_text("at a load of ")
+  printed = rest?.cut_text(". ").0.to_float() else panic("the peak has a load")
+  expect printed < F64(fall) and printed.is_near(top, 0.01 * top)
 }
