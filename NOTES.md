@@ -27,4 +27,5 @@ SPEC.md is a short brief. These are the readings that were chosen, for the owner
 - A peak before the fall is confirmed if it's in the measured range, and one of the two fitted loads around it doesn't fall short of the best by more than the tolerance.
 - A run that's off the curve is still fitted, so a large outlier can make its neighbors suspect too.
 - With mixed pauses allowed, runs that have the same client count are one load, whatever their pauses.
+- A printed peak's load is rounded down where rounding up would reach the fall, so 39.98 prints as 39.9 if the fall is at 40.
 - The printed report calls an unnamed run by its position, from 1, and replaces control characters in names.

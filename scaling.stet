@@ -68,6 +68,8 @@ pub data Report {
   fit: Fit,
   // This is none unless useful throughput was measured to fall.
   decline: Decline?,
+  // The lightest load from which it stayed down. There's one whenever there's a decline.
+  fall: Int? = none,
 }
 
 Report is Shown {
@@ -162,7 +164,7 @@ pub fn examine(runs: [Run], options: Options = Options {}) -> Report {
     Finding { run, verdict: :used(doubts.about(run, curve, options.tolerance)) }
   })
 
-  Report { findings, pause_seconds, levels, bottleneck, fit, decline }
+  Report { findings, pause_seconds, levels, bottleneck, fit, decline, fall: measured?.fall }
 }
 
 fn required_pause(runs: [Run], options: Options) -> F64? {

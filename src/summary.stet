@@ -4,13 +4,13 @@ import unicode
 
 import ../scaling { Bottleneck, Curve, Decline, Finding, Fit, Level, Peak, Point, Reading, Report }
 import ./curve { Load, parameter_count }
-import ./words { clients, name, number, percent, seconds }
+import ./words { clients, name, number, number_below, percent, seconds }
 
 pub fn of(report: Report) -> Text {
   var sections = [runs(report.findings)] + tables(report.levels)
   sections.push(bottleneck(report.bottleneck))
-  sections.push(fit(report.fit, report.levels))
-  if report.decline is some(fall) { sections.push(decline(fall)) }
+  sections.push(fit(report.fit, report.levels, report.fall))
+  if report.decline is some(found) { sections.push(decline(found)) }
   sections.join("\n\n")
 }
 
@@ -80,10 +80,10 @@ fn reading(busiest: Reading) -> Text {
   "{name(busiest.demand.resource)}, {percent(busiest.demand.utilization)} busy at {clients(busiest.clients)}"
 }
 
-fn fit(found: Fit, levels: [Level]) -> Text {
+fn fit(found: Fit, levels: [Level], fall: Int?) -> Text {
   match found {
     :fitted(curve, top) =>
-      "{costs(curve, levels.filter(level => level.has_successes()))}\n\n{peak(top)}"
+      "{costs(curve, levels.filter(level => level.has_successes()))}\n\n{peak(top, fall)}"
     :too_few_loads(count) =>
       "No curve: it needs successes at {parameter_count} distinct loads, and has {count}"
     :too_steep => "No curve: throughput falls too steeply to fit one, so add runs at lighter loads"
@@ -106,22 +106,24 @@ fn costs(curve: Curve, fitted: [Level]) -> Text {
   text
 }
 
-fn peak(top: Peak) -> Text {
+fn peak(top: Peak, fall: Int?) -> Text {
   match top {
-    :confirmed(at) => "Peak: {point(at)}. More clients appear to hurt."
-    :unconfirmed(at) => "Peak (unconfirmed): {point(at)}. The measurements don't bear it out."
-    :extrapolated(at) => "Peak (extrapolation): {point(at)}. That's outside the measured range."
+    :confirmed(at) => "Peak: {point(at, fall)}. More clients appear to hurt."
+    :unconfirmed(at) => "Peak (unconfirmed): {point(at, fall)}. The measurements don't bear it out."
+    :extrapolated(at) =>
+      "Peak (extrapolation): {point(at, fall)}. That's outside the measured range."
     :absent => "Peak: none, since the curve shows no cost of coordination"
     :measured(best) => "Peak (measured): {number(best.useful_throughput)}/s at {clients(best.clients)}. Throughput had fallen by {clients(best.fall)}, and the curve doesn't follow that."
   }
 }
 
-fn point(at: Point) -> Text {
-  "about {number(at.useful_throughput)}/s at a load of {number(at.clients)}"
+fn point(at: Point, fall: Int?) -> Text {
+  load = if fall is some(limit) { number_below(at.clients, limit) } else { number(at.clients) }
+  "about {number(at.useful_throughput)}/s at a load of {load}"
 }
 
-fn decline(fall: Decline) -> Text {
-  "Measured decline: from {throughput(fall.best)} to {throughput(fall.heaviest)}"
+fn decline(found: Decline) -> Text {
+  "Measured decline: from {throughput(found.best)} to {throughput(found.heaviest)}"
 }
 
 fn throughput(level: Level) -> Text {

@@ -9,6 +9,12 @@ pub fn number(x: F64) -> Text {
   (digits.to_float() else panic("to_fixed writes a number")).without_exponent()
 }
 
+// The same for a positive number that's below a limit, and mustn't be rounded up to it.
+pub fn number_below(x: F64, limit: Int) -> Text {
+  last_place = min(F64(10).pow(x.log10().floor() - 2.0), 1.0)
+  number(min(x, F64(limit) - last_place))
+}
+
 pub fn percent(fraction: F64) -> Text { "{(100.0 * fraction).round_to(1)}%" }
 
 pub fn seconds(x: F64) -> Text {

@@ -4,3 +4,6 @@ expect [0.0, 0.000123456, 0.5, 9.996, 12.34, 100.0, 12345.6].map(number)
 expect [0.0, 0.0004, 0.123, 1.0].map(percent) == ["0%", "0%", "12.3%", "100%"]
 expect [0.0, 0.0125, 2.0].map(seconds) == ["0 s", "12.5 ms", "2 s"]
 expect name("café\n\u{1b}[2J\t") == "café\u{fffd}\u{fffd}[2J\u{fffd}"
+
+expect number_below(39.98, 40) == "39.9" and number_below(39.98, 41) == "40"
+expect number_below(99.99, 100) == "99.9" and number_below(127.6, 128) == "127"

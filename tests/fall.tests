@@ -92,6 +92,8 @@ test "a peak is measured exactly when the curve has none before the fall" (
   runs = doubling(successes)
   tolerance = each(0.05, 0.25)
   report = examine(runs, Options { tolerance })
+  expect report.fall == fall_of(runs, tolerance)
+    and (report.fall is none) == (report.decline is none)
   :fitted(curve, peak) = report.fit else return
   top = max(((1.0 - curve.contention) / curve.coordination).sqrt(), 1.0)
   if fall_of(runs, tolerance) is some(fall) and (curve.coordination == 0.0 or top >= F64(fall)) {
