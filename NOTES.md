@@ -1,13 +1,5 @@
 # Notes
 
-## Open questions
-SPEC.md is a short brief. These are the readings that were chosen, for the owner to confirm.
-- **Which curve?** The Universal Scalability Law, whose three parameters are one client's throughput, contention and coordination.
-- **What is a load?** A client count, in a closed test: each client sends a request, waits for the answer and pauses. A test that sends at a fixed rate, with no set number of clients, isn't covered.
-- **How closely must numbers agree?** Within 5%, unless the caller chooses otherwise.
-- **May runs have different pauses?** Not by default, since their client counts would be different kinds of load. Those that differ from the prevailing pause are excluded, and an option allows them.
-- **Is a run in which every request failed inconsistent?** No. If its numbers agree it's used, with a useful throughput of zero, since leaving it out would hide a collapse.
-
 ## Rules that must always hold
 1. None of my runs goes missing. Each is either used, or excluded with a named inconsistency.
 2. A run is used only if its numbers can all be true, and an excluded run has no say in the conclusions.
@@ -18,6 +10,11 @@ SPEC.md is a short brief. These are the readings that were chosen, for the owner
 7. Once useful throughput was measured to fall and stay down, I'm never told that the peak is at or beyond that load, or that there's none.
 
 ## Other rules
+- The curve is the Universal Scalability Law, whose three parameters are one client's throughput, contention and coordination.
+- A load is a client count, in a closed test: each client sends a request, waits for the answer and pauses. A test that sends at a fixed rate, with no set number of clients, isn't covered.
+- Numbers have to agree within 5%, unless the caller chooses otherwise.
+- Runs that differ from the prevailing pause are excluded, since their client counts would be a different kind of load. An option allows them.
+- A run in which every request failed is used if its numbers agree, with a useful throughput of zero, since leaving it out would hide a collapse.
 - The prevailing pause is the one that the most consistent runs fit, and the shortest in a tie. A run fits a pause that's off by no more than the tolerance times the interval between a client's requests.
 - Repeats of a load are averaged before anything is concluded, so a resource is saturated only if its mean utilization at a load is.
 - Among equally busy resources, the one that's named is at the lighter load, and then first by name.
