@@ -12,7 +12,9 @@ import ./src/doubts
 import ./src/levels as loads
 import ./src/pauses
 import ./src/peak as peaks
-import ./src/rules { can_be_true, is_before, is_best, is_fall, is_within, mean_successes }
+import ./src/rules {
+  can_be_true, is_before, is_best, is_fall, is_true_of, is_within, mean_successes,
+}
 import ./src/run as input
 import ./src/summary
 
@@ -91,6 +93,13 @@ pub fn examine(runs: [Run], options: Options = Options {}) -> Report {
     (finding.verdict is :used(_))
       == (can_be_true(finding.run, options.tolerance)
         and is_comparable(finding.run, result.pause_seconds, options.tolerance))
+  }
+
+  // No run is accused of anything that isn't true of it.
+  claim every finding in result.findings {
+    if finding.verdict is :excluded(reasons) {
+      reasons.all(reason => is_fair(reason, finding.run, result.pause_seconds, options.tolerance))
+    }
   }
 
   // The levels are the distinct loads of the runs that were used.
@@ -174,6 +183,8 @@ fn required_pause(runs: [Run], options: Options) -> F64? {
 }
 
 fn reasons_to_exclude(run: Run, pause_seconds: F64?, tolerance: Tolerance) -> List<Inconsistency> {
+  claim result.all(reason => is_fair(reason, run, pause_seconds, tolerance))
+
   found = audit.inconsistencies(run, tolerance)
   if found.is_empty() and pause_seconds is some(pause) and not pauses.fits(run, pause, tolerance) {
     return [:pause_differs(pause)]
@@ -191,4 +202,18 @@ fn fit_of(levels: [Level], measured: Measured?, tolerance: Tolerance) -> Fit {
 
 spec fn is_comparable(run: Run, pause_seconds: F64?, tolerance: Tolerance) -> Bool {
   if pause_seconds is some(pause) { pauses.fits(run, pause, tolerance) } else { true }
+}
+
+// Says whether a reason for excluding a run is true, in a report that holds runs to this pause.
+spec fn is_fair(
+  reason: Inconsistency,
+  run: Run,
+  pause_seconds: F64?,
+  tolerance: Tolerance,
+) -> Bool {
+  if reason is :pause_differs(quoted) {
+    identical(pause_seconds, quoted) and not is_comparable(run, pause_seconds, tolerance)
+  } else {
+    is_true_of(reason, run, tolerance)
+  }
 }

@@ -1,6 +1,6 @@
 // Decides whether the numbers of one run can all be true.
 
-import ./rules { can_be_true, resources_can_be_true, traffic_can_be_true }
+import ./rules { can_be_true, is_true_of, resources_can_be_true, traffic_can_be_true }
 import ./run { Run, Usage }
 import ./words
 
@@ -41,13 +41,15 @@ pub type Inconsistency =
 // Lists what's wrong with a run.
 pub fn inconsistencies(run: Run, tolerance: Tolerance) -> List<Inconsistency> {
   claim result.is_empty() == can_be_true(run, tolerance)
+  claim every reason in result { is_true_of(reason, run, tolerance) }
 
-  in_traffic(run, tolerance) + in_resources(run.resources, tolerance)
+  in_traffic(run, tolerance) + in_resources(run, tolerance)
 }
 
 // The identities are only tried on numbers that make sense alone.
 fn in_traffic(run: Run, tolerance: Tolerance) -> List<Inconsistency> {
   claim result.is_empty() == traffic_can_be_true(run, tolerance)
+  claim every reason in result { is_true_of(reason, run, tolerance) }
 
   unusable = bad_numbers(run)
   if not unusable.is_empty() { return unusable }
@@ -89,14 +91,16 @@ fn mismatch(reported: F64, implied: F64, tolerance: Tolerance) -> Mismatch? {
   Mismatch { reported, implied }
 }
 
-fn in_resources(resources: [Usage], tolerance: Tolerance) -> List<Inconsistency> {
-  claim result.is_empty() == resources_can_be_true(resources, tolerance)
+fn in_resources(run: Run, tolerance: Tolerance) -> List<Inconsistency> {
+  claim result.is_empty() == resources_can_be_true(run.resources, tolerance)
+  claim every reason in result { is_true_of(reason, run, tolerance) }
 
   var found = List<Inconsistency>(), seen = Set<Text>()
-  for at, usage in resources {
-    invariant found.is_empty() == resources_can_be_true(resources[..at], tolerance)
+  for at, usage in run.resources {
+    invariant found.is_empty() == resources_can_be_true(run.resources[..at], tolerance)
+    invariant every reason in found { is_true_of(reason, run, tolerance) }
     invariant every name: Text {
-      seen.has(name) == any earlier in resources[..at] { earlier.resource == name }
+      seen.has(name) == any earlier in run.resources[..at] { earlier.resource == name }
     }
 
     if seen.has(usage.resource) { found.push(:repeated_resource(usage.resource)) }

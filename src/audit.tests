@@ -98,3 +98,14 @@ test "an inconsistency explains itself" {
       "the utilization of cpu is out of range",
     ]
 }
+
+test "too few clients, a different pause and the optional fields have their own words" {
+  expect audit(Run { ..paused(), pause_seconds: 0.0 }).map(found => "{found}") == [
+    "throughput x (response + pause) implies 25 clients; look for an unreported pause, untimed failures or an overloaded load generator",
+  ]
+
+  expect "{Inconsistency.pause_differs(0.5)}"
+    == "its pause isn't the prevailing 500 ms, so its load isn't comparable"
+  expect audit(Run { ..paused(), failure_seconds: -1.0, in_progress: -1.0 }).map(found => "{found}")
+    == ["failure_seconds is out of range", "in_progress is out of range"]
+}

@@ -1,6 +1,7 @@
 // The terms that the claims use. The code is proved against these, so they're written out from the
 // records' fields, and call none of it.
 
+import ./audit { Field, Inconsistency, Mismatch }
 import ./levels { Level }
 import ./peak { Measured, Peak }
 import ./run { Run, Usage }
@@ -12,11 +13,7 @@ pub spec fn can_be_true(run: Run, tolerance: F64) -> Bool {
 pub spec fn traffic_can_be_true(run: Run, tolerance: F64) -> Bool {
   rate = run.requests_per_second
   failures = run.failures_per_second
-  waiting = if run.failure_seconds is some(seconds) {
-    (rate - failures) * run.response_seconds + failures * seconds
-  } else {
-    rate * run.response_seconds
-  }
+  waiting = waiting_clients(run)
 
   run.clients >= 1
     and is_measurement(rate)
@@ -38,6 +35,59 @@ pub spec fn resources_can_be_true(resources: [Usage], tolerance: F64) -> Bool {
       and is_measurement(usage.utilization)
       and usage.utilization <= 1.0 + tolerance
       and every j in 0..i { resources[j].resource != usage.resource }
+  }
+}
+
+// Says whether a run has this inconsistency, with the very numbers and names that it quotes. A
+// pause can only differ from other runs', so that one is never true of a run by itself.
+pub spec fn is_true_of(reason: Inconsistency, run: Run, tolerance: F64) -> Bool {
+  match reason {
+    :bad_number(field) => is_out_of_range(field, run)
+    :more_failures_than_requests => run.failures_per_second > run.requests_per_second
+    :clients_mismatch(quoted) => {
+      implied = waiting_clients(run) + run.requests_per_second * run.pause_seconds
+      is_mismatch(quoted, F64(run.clients), implied, tolerance)
+    }
+    :in_progress_mismatch(quoted) =>
+      run.in_progress is some(count) and is_mismatch(quoted, count, waiting_clients(run), tolerance)
+    :over_capacity(quoted) =>
+      quoted.utilization > 1.0 + tolerance and run.resources.any(usage => identical(usage, quoted))
+    :repeated_resource(name) => any i, usage in run.resources {
+      usage.resource == name and any j in 0..i { run.resources[j].resource == name }
+    }
+    :pause_differs(_) => false
+  }
+}
+
+spec fn is_out_of_range(field: Field, run: Run) -> Bool {
+  match field {
+    :clients => run.clients < 1
+    :requests_per_second => not is_measurement(run.requests_per_second)
+    :failures_per_second => not is_measurement(run.failures_per_second)
+    :response_seconds => not is_measurement(run.response_seconds)
+    :pause_seconds => not is_measurement(run.pause_seconds)
+    :failure_seconds => run.failure_seconds is some(seconds) and not is_measurement(seconds)
+    :in_progress => run.in_progress is some(count) and not is_measurement(count)
+    :utilization(name) =>
+      run.resources.any(usage => usage.resource == name and not is_measurement(usage.utilization))
+    :capacity(name) =>
+      run.resources.any(usage => usage.resource == name and not (0.0 < usage.capacity <= 1e18))
+  }
+}
+
+spec fn is_mismatch(quoted: Mismatch, reported: F64, implied: F64, tolerance: F64) -> Bool {
+  identical(quoted.reported, reported)
+    and identical(quoted.implied, implied)
+    and not agrees(reported, implied, tolerance)
+}
+
+spec fn waiting_clients(run: Run) -> F64 {
+  rate = run.requests_per_second
+  failures = run.failures_per_second
+  if run.failure_seconds is some(seconds) {
+    (rate - failures) * run.response_seconds + failures * seconds
+  } else {
+    rate * run.response_seconds
   }
 }
 
