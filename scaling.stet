@@ -13,7 +13,8 @@ import ./src/levels as loads
 import ./src/pauses
 import ./src/peak as peaks
 import ./src/rules {
-  can_be_true, is_before, is_best, is_fall, is_true_of, is_within, mean_successes,
+  can_be_true, is_before, is_best, is_fall, is_from_best_to_heaviest, stays_down, is_true_of,
+  is_within, mean_successes,
 }
 import ./src/run as input
 import ./src/summary
@@ -140,6 +141,13 @@ pub fn examine(runs: [Run], options: Options = Options {}) -> Report {
     }
   }
 
+  // A collapse is reported whether or not there's a curve, and is never made up.
+  spec has_fallen =
+    result.levels.any(level => stays_down(level.clients, result.levels, options.tolerance))
+  claim (result.decline is not none) == has_fallen and (result.fall is not none) == has_fallen
+  claim if result.decline is some(found) { is_from_best_to_heaviest(found, result.levels) }
+  claim if result.fall is some(fall) { is_fall(fall, result.levels, options.tolerance) }
+
   // Once throughput has fallen and stayed down, there's a peak, and it's before the fall.
   claim if result.fit is :fitted(_, peak) {
     every level in result.levels {
@@ -163,7 +171,6 @@ pub fn examine(runs: [Run], options: Options = Options {}) -> Report {
   decline = peaks.decline(levels, options.tolerance)
   measured = peaks.as_measured(levels, options.tolerance)
   fit = fit_of(levels, measured, options.tolerance)
-  prove if fit is :fitted(_, _) { levels.any(level => level.useful_throughput > 0.0) }
   prove if fit is :fitted(_, peak) and measured is some(best) { is_before(peak, best.fall) }
 
   curve: Curve? = if fit is :fitted(fitted, _) { fitted } else { none }

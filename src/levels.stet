@@ -2,7 +2,7 @@
 //
 // These functions expect runs that have passed the audit, so no throughput is zero.
 
-import ./rules { mean_successes }
+import ./rules { are_well_formed, has_possible_failures, mean_successes }
 import ./run { Run }
 
 // The runs that had one client count.
@@ -40,6 +40,7 @@ data Totals {
 
 // Returns a level for each distinct client count, from the lightest to the heaviest.
 pub fn levels_of(runs: [Run]) -> List<Level> {
+  claim if runs.all(has_possible_failures) { are_well_formed(result) }
   claim every i in 1..result.size { result[i - 1].clients < result[i].clients }
   claim every level in result {
     any run in runs { run.clients == level.clients }
@@ -70,6 +71,11 @@ pub fn levels_of(runs: [Run]) -> List<Level> {
 fn level_of(clients: Int, repeats: [Run]) -> Level {
   claim result.clients == clients
   claim identical(result.useful_throughput, mean_successes(repeats))
+  claim if repeats.size > 0 and repeats.all(has_possible_failures) {
+    result.useful_throughput >= 0.0
+  } by {
+    successes_are_not_negative(repeats)
+  }
 
   Level {
     clients,
@@ -113,4 +119,12 @@ fn Totals.demand(self, resource: Str) -> Demand {
 fn quotient(dividend: F64, divisor: F64) -> F64? {
   answer = dividend / divisor
   if answer.is_finite() { answer } else { none }
+}
+
+proof fn successes_are_not_negative(runs: [Run]) {
+  require runs.all(has_possible_failures)
+
+  claim runs.sum(run => run.requests_per_second - run.failures_per_second) >= 0.0
+
+  if runs.size > 0 { successes_are_not_negative(runs[..runs.size - 1]) }
 }

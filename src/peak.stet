@@ -3,7 +3,10 @@
 import ./audit { Tolerance }
 import ./curve { Curve, Load }
 import ./levels { Level }
-import ./rules { is_before, is_best, is_fall, is_highest, is_within, stays_down }
+import ./rules {
+  are_well_formed, is_before, is_best, is_best_level, is_fall, is_from_best_to_heaviest, is_within,
+  stays_down,
+}
 
 pub data Point { clients: Load, useful_throughput: F64 }
 
@@ -31,8 +34,16 @@ pub data Decline { best: Level, heaviest: Level }
 // Returns the fall from the best load to the heaviest, if it's more than the tolerance. The levels
 // go from the lightest to the heaviest.
 pub fn decline(levels: [Level], tolerance: Tolerance) -> Decline? {
+  proved require are_well_formed(levels)
+
+  claim (result is not none) == levels.any(level => stays_down(level.clients, levels, tolerance))
+  claim if result is some(found) { is_from_best_to_heaviest(found, levels) }
+
   best = try levels.max_by(level => level.useful_throughput)
   heaviest = try levels.last()
+  prove is_best_level(best, levels)
+  prove falls_short(heaviest, best.useful_throughput, tolerance)
+    == stays_down(heaviest.clients, levels, tolerance)
   if falls_short(heaviest, best.useful_throughput, tolerance) {
     Decline { best, heaviest }
   } else {
@@ -43,16 +54,16 @@ pub fn decline(levels: [Level], tolerance: Tolerance) -> Decline? {
 // Returns the best load and the fall, if there's a decline. It needs all the levels, from the
 // lightest to the heaviest, since one at which everything failed isn't fitted but may be the fall.
 pub fn as_measured(levels: [Level], tolerance: Tolerance) -> Measured? {
-  proved require every i in 1..levels.size { levels[i - 1].clients < levels[i].clients }
+  proved require are_well_formed(levels)
 
-  spec has_successes = levels.any(level => level.useful_throughput > 0.0)
+  claim (result is not none) == levels.any(level => stays_down(level.clients, levels, tolerance))
   claim every level in levels {
-    if has_successes and is_fall(level.clients, levels, tolerance) {
+    if is_fall(level.clients, levels, tolerance) {
       result is some(found) and found.fall == level.clients
     }
   }
 
-  claim if has_successes and result is some(found) {
+  claim if result is some(found) {
     is_best(found, levels)
       and is_fall(found.fall, levels, tolerance)
       and found.useful_throughput > 0.0
@@ -60,18 +71,14 @@ pub fn as_measured(levels: [Level], tolerance: Tolerance) -> Measured? {
   }
 
   best = try levels.max_by(level => level.useful_throughput)
-  prove if has_successes {
-    best.useful_throughput > 0.0 and not falls_short(best, best.useful_throughput, tolerance)
-  }
+  prove is_best_level(best, levels)
+  prove best.useful_throughput >= 0.0
+  prove not falls_short(best, best.useful_throughput, tolerance)
 
   last_high =
     try levels.find_last_where(level => not falls_short(level, best.useful_throughput, tolerance))
-  prove every i in 0..levels.size {
-    every j in 0..i { levels[j].clients < levels[i].clients }
-  }
-
   prove every level in levels {
-    if has_successes and level.clients <= levels[last_high].clients {
+    if level.clients <= levels[last_high].clients {
       not stays_down(level.clients, levels, tolerance)
     }
   }
@@ -82,7 +89,7 @@ pub fn as_measured(levels: [Level], tolerance: Tolerance) -> Measured? {
   }
 
   prove stays_down(fall.clients, levels, tolerance)
-  prove if has_successes { is_fall(fall.clients, levels, tolerance) }
+  prove is_fall(fall.clients, levels, tolerance)
   Measured { clients: best.clients, useful_throughput: best.useful_throughput, fall: fall.clients }
 }
 

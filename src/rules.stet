@@ -3,7 +3,7 @@
 
 import ./audit { Field, Inconsistency, Mismatch }
 import ./levels { Level }
-import ./peak { Measured, Peak }
+import ./peak { Decline, Measured, Peak }
 import ./run { Run, Usage }
 
 pub spec fn can_be_true(run: Run, tolerance: F64) -> Bool {
@@ -127,11 +127,39 @@ pub spec fn is_fall(load: Int, levels: [Level], tolerance: F64) -> Bool {
     }
 }
 
-// Says whether a peak has the load and the useful throughput of a level that no other exceeds.
+// The best level has the most useful throughput, and is the lightest in a tie.
+pub spec fn is_best_level(best: Level, levels: [Level]) -> Bool {
+  levels.any(level => identical(level, best))
+    and is_highest(best.useful_throughput, levels)
+    and beats_lighter(best.clients, best.useful_throughput, levels)
+}
+
+spec fn beats_lighter(load: Int, throughput: F64, levels: [Level]) -> Bool {
+  every level in levels {
+    if level.clients < load { level.useful_throughput < throughput }
+  }
+}
+
+pub spec fn is_from_best_to_heaviest(decline: Decline, levels: [Level]) -> Bool {
+  is_best_level(decline.best, levels)
+    and levels.any(level => identical(level, decline.heaviest))
+    and levels.all(level => level.clients <= decline.heaviest.clients)
+}
+
+// Says whether the levels go from the lightest to the heaviest, with no negative or NaN throughput.
+pub spec fn are_well_formed(levels: [Level]) -> Bool {
+  every i, level in levels {
+    level.useful_throughput >= 0.0 and every j in 0..i { levels[j].clients < level.clients }
+  }
+}
+
+// Says whether a peak has the load and the useful throughput of the best level.
 pub spec fn is_best(peak: Measured, levels: [Level]) -> Bool {
   (any level in levels {
     level.clients == peak.clients and identical(level.useful_throughput, peak.useful_throughput)
-  }) and is_highest(peak.useful_throughput, levels)
+  })
+    and is_highest(peak.useful_throughput, levels)
+    and beats_lighter(peak.clients, peak.useful_throughput, levels)
 }
 
 // Says whether there's a peak, and it's at a lighter load than this.
@@ -145,4 +173,8 @@ pub spec fn is_before(peak: Peak, load: Int) -> Bool {
 
 pub spec fn mean_successes(runs: [Run]) -> F64 {
   runs.sum(run => run.requests_per_second - run.failures_per_second) / F64(runs.size)
+}
+
+pub spec fn has_possible_failures(run: Run) -> Bool {
+  0.0 <= run.failures_per_second <= run.requests_per_second <= 1e18
 }

@@ -60,6 +60,17 @@ test "with no curve, a collapse is only a decline" {
   expect report.decline?.best.clients == 8 and report.decline?.heaviest.clients == 64
 }
 
+test "the fall is reported with no curve" {
+  expect examine([steady(8, 700.0), collapsed(64, 0.0), collapsed(96, 0.0)]).fall == 64
+  steep = examine([steady(100, 1000.0), steady(200, 400.0), steady(400, 150.0)])
+  expect steep.fit is :too_steep and steep.fall == 200
+}
+
+test "a service that never succeeded has nothing to fall from" {
+  report = examine([collapsed(8, 0.0), collapsed(64, 0.0)])
+  expect report.levels.size == 2 and report.decline is none and report.fall is none
+}
+
 test "a program can read a measured peak, whose load is the lightest of the best" {
   report = examine(base() + [steady(36, 1975.0), collapsed(40, 0.0)])
   expect report.fit is :fitted(_, :measured(peak))
