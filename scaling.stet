@@ -13,8 +13,8 @@ import ./src/levels as loads
 import ./src/pauses
 import ./src/peak as peaks
 import ./src/rules {
-  can_be_true, is_before, is_best, is_fall, is_from_best_to_heaviest, stays_down, is_true_of,
-  is_within, mean_successes,
+  can_be_true, has_neighbor_reaching, is_peak_of, is_before, is_best, is_fall,
+  is_from_best_to_heaviest, stays_down, is_true_of, is_within, mean_successes,
 }
 import ./src/run as input
 import ./src/summary
@@ -159,6 +159,20 @@ pub fn examine(runs: [Run], options: Options = Options {}) -> Report {
     is_best(best, result.levels) and is_fall(best.fall, result.levels, options.tolerance)
   }
 
+  // The curve's own peak is never denied, and is replaced only if the fall rules it out.
+  claim if result.fit is :fitted(curve, peak) { is_peak_of(peak, curve, result.fall) }
+
+  // It's confirmed exactly when throughput was measured to be high beside it, and to fall.
+  claim if result.fit is :fitted(_, :confirmed(at) | :unconfirmed(at)) {
+    (result.fit is :fitted(_, :confirmed(_)))
+      == (result.decline is some(found)
+        and has_neighbor_reaching(
+          (1.0 - options.tolerance) * found.best.useful_throughput,
+          at.clients,
+          productive,
+        ))
+  }
+
   claim if result.bottleneck is :saturated(busiest, others) {
     busiest.demand.utilization >= options.saturation
       and others.all(other => other.utilization >= options.saturation)
@@ -170,6 +184,10 @@ pub fn examine(runs: [Run], options: Options = Options {}) -> Report {
   bottleneck = limits.find(levels, options.saturation)
   decline = peaks.decline(levels, options.tolerance)
   measured = peaks.as_measured(levels, options.tolerance)
+  prove if decline is some(found) and measured is some(best) {
+    identical(found.best.useful_throughput, best.useful_throughput)
+  }
+
   fit = fit_of(levels, measured, options.tolerance)
   prove if fit is :fitted(_, peak) and measured is some(best) { is_before(peak, best.fall) }
 

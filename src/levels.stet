@@ -65,6 +65,16 @@ pub fn levels_of(runs: [Run]) -> List<Level> {
   var loads = runs.map(run => run.clients)
   loads.sort()
   loads.dedup()
+
+  // These are the two halves of being well formed, and spare the prover a long search.
+  prove every i in 0..loads.size {
+    every j in 0..i { loads[j] < loads[i] }
+  }
+
+  prove every _, group in repeats {
+    group.size > 0 and if runs.all(has_possible_failures) { group.all(has_possible_failures) }
+  }
+
   loads.map(clients => level_of(clients, repeats.get(clients) else panic("each load has a run")))
 }
 

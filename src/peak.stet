@@ -4,8 +4,8 @@ import ./audit { Tolerance }
 import ./curve { Curve, Load }
 import ./levels { Level }
 import ./rules {
-  are_well_formed, is_before, is_best, is_best_level, is_fall, is_from_best_to_heaviest, is_within,
-  stays_down,
+  are_well_formed, has_neighbor_reaching, is_peak_of, is_before, is_best, is_best_level, is_fall,
+  is_from_best_to_heaviest, is_within, stays_down,
 }
 
 pub data Point { clients: Load, useful_throughput: F64 }
@@ -104,6 +104,12 @@ pub fn of(curve: Curve, fitted: [Level], measured: Measured?, tolerance: Toleran
   }
 
   claim if measured is some(best) and best.clients < best.fall { is_before(result, best.fall) }
+  claim is_peak_of(result, curve, measured?.fall)
+  claim if result is :confirmed(at) | :unconfirmed(at) {
+    (result is :confirmed(_))
+      == (measured is some(best)
+        and has_neighbor_reaching((1.0 - tolerance) * best.useful_throughput, at.clients, fitted))
+  }
 
   top = highest_point(curve)
   if measured is some(best) and not (top is some(at) and at.clients < F64(best.fall)) {

@@ -2,8 +2,9 @@
 // records' fields, and call none of it.
 
 import ./audit { Field, Inconsistency, Mismatch }
+import ./curve { Curve }
 import ./levels { Level }
-import ./peak { Decline, Measured, Peak }
+import ./peak { Decline, Measured, Peak, Point }
 import ./run { Run, Usage }
 
 pub spec fn can_be_true(run: Run, tolerance: F64) -> Bool {
@@ -168,6 +169,40 @@ pub spec fn is_before(peak: Peak, load: Int) -> Bool {
     :confirmed(at) | :unconfirmed(at) | :extrapolated(at) => at.clients < F64(load)
     :measured(best) => best.clients < load
     :absent => false
+  }
+}
+
+// Says whether a peak is the curve's own, or stands in for one that the fall rules out.
+pub spec fn is_peak_of(peak: Peak, curve: Curve, fall: Int?) -> Bool {
+  has_own = curve.coordination != 0.0
+    and (if fall is some(load) { top_load(curve) < F64(load) } else { true })
+  match peak {
+    :confirmed(at) | :unconfirmed(at) | :extrapolated(at) => has_own and is_top(at, curve)
+    :absent => not has_own and fall is none
+    :measured(_) => not has_own and fall is not none
+  }
+}
+
+spec fn top_load(curve: Curve) -> F64 {
+  turn = ((1.0 - curve.contention) / curve.coordination).sqrt()
+  if turn > 1.0 { turn } else { 1.0 }
+}
+
+spec fn is_top(point: Point, curve: Curve) -> Bool {
+  n = top_load(curve)
+  slowdown = 1.0 + curve.contention * (n - 1.0) + curve.coordination * n * (n - 1.0)
+  identical(point.clients, n)
+    and identical(point.useful_throughput, curve.solo_throughput * n * (1.0 / slowdown))
+}
+
+// Says whether the nearest level on one side of this load, or on the other, reaches a throughput.
+pub spec fn has_neighbor_reaching(throughput: F64, load: F64, levels: [Level]) -> Bool {
+  any i, level in levels {
+    is_just_below = F64(level.clients) <= load
+      and not any j in i + 1..levels.size { F64(levels[j].clients) <= load }
+    is_just_above = F64(level.clients) >= load
+      and not any j in 0..i { F64(levels[j].clients) >= load }
+    (is_just_below or is_just_above) and not (level.useful_throughput < throughput)
   }
 }
 
