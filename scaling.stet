@@ -141,6 +141,17 @@ pub fn examine(runs: [Run], options: Options = Options {}) -> Report {
     }
   }
 
+  // The curve is fitted to just those levels, and the report is too steep only if that finds none.
+  claim match result.fit {
+    :fitted(curve, _) => productive.size >= 3 and identical(law.fit(productive), curve)
+    :too_steep => productive.size >= 3 and law.fit(productive) is none
+    :too_few_loads(count) => count == productive.size
+  }
+
+  claim if result.fit is :fitted(curve, _) {
+    0.0 <= curve.contention <= 1.0 and curve.coordination >= 0.0
+  }
+
   // A collapse is reported whether or not there's a curve, and is never made up.
   spec has_fallen =
     result.levels.any(level => stays_down(level.clients, result.levels, options.tolerance))

@@ -47,14 +47,24 @@ pub fn Curve.shares(self, clients: Load) -> Shares {
 pub fn fit(levels: [Level]) -> Curve? {
   proved require levels.size >= parameter_count
 
+  // A curve is refused only if the closest fit leaves a lone client no cost at all.
+  spec costs = closest_costs(levels)
+  claim (result is none) == (costs[0] == 0.0 and costs[1] == 0.0)
+  claim if result is some(curve) { 0.0 <= curve.contention <= 1.0 and curve.coordination >= 0.0 }
+
+  [parallel, serial, pairwise] = closest_costs(levels)
+  alone = parallel + serial
+  if alone == 0.0 { return none }
+  Curve { solo_throughput: 1.0 / alone, contention: serial / alone, coordination: pairwise / alone }
+}
+
+// Returns the parallel, serial and pairwise seconds that fit best.
+fn closest_costs(levels: [Level]) -> [F64; 3] {
   columns = [
     levels.map(level => level.useful_throughput / F64(level.clients)),
     levels.map(level => level.useful_throughput),
     levels.map(level => level.useful_throughput * (F64(level.clients) - 1.0)),
   ]
 
-  [parallel, serial, pairwise] = least_squares.nonnegative(columns, List.filled(levels.size, 1.0))
-  alone = parallel + serial
-  if alone == 0.0 { return none }
-  Curve { solo_throughput: 1.0 / alone, contention: serial / alone, coordination: pairwise / alone }
+  least_squares.nonnegative(columns, List.filled(levels.size, 1.0))
 }

@@ -15,6 +15,8 @@ const rounding = 1e-10
 pub fn nonnegative(columns: [List<F64>; 3], target: [F64]) -> [F64; 3] {
   proved require columns.all(column => column.size == target.size)
 
+  claim result.all(weight => weight >= 0.0 and weight.is_finite())
+
   margin = rounding * length(target)
   var best = [0.0; 3], least_error = length(target)
   for subset in subsets {
