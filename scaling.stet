@@ -13,7 +13,7 @@ import ./src/levels as loads
 import ./src/pauses
 import ./src/peak as peaks
 import ./src/rules {
-  can_be_true, has_neighbor_reaching, is_peak_of, is_before, is_best, is_fall,
+  can_be_true, has_demands_of, has_neighbor_reaching, is_peak_of, is_before, is_best, is_fall,
   is_from_best_to_heaviest, stays_down, is_true_of, is_within, mean_successes,
 }
 import ./src/run as input
@@ -127,6 +127,11 @@ pub fn examine(runs: [Run], options: Options = Options {}) -> Report {
       level.useful_throughput,
       mean_successes(usable.filter(run => run.clients == level.clients)),
     )
+  }
+
+  // Its utilizations, demands and ceilings come from the same runs, and from no others.
+  claim every level in result.levels {
+    has_demands_of(level, usable.filter(run => run.clients == level.clients))
   }
 
   // A curve needs three levels with successes, and a peak outside them is labeled.

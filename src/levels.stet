@@ -2,8 +2,11 @@
 //
 // These functions expect runs that have passed the audit, so no throughput is zero.
 
-import ./rules { are_well_formed, has_possible_failures, mean_successes }
-import ./run { Run }
+import ./rules {
+  are_demands_of, has_demands_of, is_demand_of, measuring, usage_in, utilization_in, busy_in,
+  has_distinct_resources, are_well_formed, has_possible_failures, mean_successes,
+}
+import ./run { Run, Usage }
 
 // The runs that had one client count.
 pub data Level {
@@ -57,6 +60,12 @@ pub fn levels_of(runs: [Run]) -> List<Level> {
     )
   }
 
+  claim if runs.all(has_distinct_resources) {
+    every level in result {
+      has_demands_of(level, runs.filter(run => run.clients == level.clients))
+    }
+  }
+
   repeats = runs.group_by(run => run.clients)
   prove every clients, group in repeats {
     identical(group, runs.filter(run => run.clients == clients))
@@ -80,6 +89,7 @@ pub fn levels_of(runs: [Run]) -> List<Level> {
 
 fn level_of(clients: Int, repeats: [Run]) -> Level {
   claim result.clients == clients
+  claim if repeats.all(has_distinct_resources) { has_demands_of(result, repeats) }
   claim identical(result.useful_throughput, mean_successes(repeats))
   claim if repeats.size > 0 and repeats.all(has_possible_failures) {
     result.useful_throughput >= 0.0
@@ -96,21 +106,99 @@ fn level_of(clients: Int, repeats: [Run]) -> Level {
 }
 
 fn demands_of(repeats: [Run]) -> List<Demand> {
+  spec are_distinct = repeats.all(has_distinct_resources)
+  claim if are_distinct { are_demands_of(result, repeats) }
+
+  by_resource = totals_of(repeats)
+  demands = by_resource.map((resource, totals) => totals.demand(resource))
+  prove if are_distinct {
+    every resource, totals in by_resource { are_totals_of(totals, resource, repeats) }
+  }
+
+  prove if are_distinct {
+    every demand in demands { is_demand_of(demand, measuring(demand.resource, repeats)) }
+  }
+
+  prove every resource, _ in by_resource { demands.any(demand => demand.resource == resource) }
+  demands.sorted_by(demand => demand.resource[..])
+}
+
+fn totals_of(repeats: [Run]) -> Map<Text, Totals> {
+  spec are_distinct = repeats.all(has_distinct_resources)
+  claim if are_distinct {
+    every name: Text { are_totals_of(result.get(name), name, repeats) }
+  }
+
+  claim every run in repeats {
+    every usage in run.resources { result.has(usage.resource) }
+  }
+
   var by_resource = Map<Text, Totals>()
-  for run in repeats {
-    for usage in run.resources {
-      edit totals = by_resource.get_or_insert(usage.resource, Totals {})
-      totals.run_count += 1
-      totals.utilization += usage.utilization
-      totals.busy += usage.busy()
-      totals.requests += run.requests_per_second
-      totals.successes += run.useful_throughput()
+  for at, run in repeats {
+    invariant if are_distinct {
+      every name: Text { are_totals_of(by_resource.get(name), name, repeats[..at]) }
+    }
+
+    invariant every done in repeats[..at] {
+      every usage in done.resources { by_resource.has(usage.resource) }
+    }
+
+    spec before = by_resource
+    add_run(edit by_resource, run)
+    prove identical(repeats[..at + 1], repeats[..at] + [run])
+    prove every name: Text {
+      if are_distinct {
+        are_totals_of(by_resource.get(name), name, repeats[..at + 1])
+      }
+    } by {
+      one_more_run(before.get(name), by_resource.get(name), name, repeats[..at], run)
     }
   }
 
   by_resource
-    .map((resource, totals) => totals.demand(resource))
-    .sorted_by(demand => demand.resource[..])
+}
+
+fn add_run(edit by_resource: Map<Text, Totals>, run: Run) {
+  claim if has_distinct_resources(run) {
+    every name: Text {
+      is_added(
+        (old by_resource).get(name),
+        by_resource.get(name),
+        usage_in(run.resources, name),
+        run,
+      )
+    }
+  }
+
+  claim every name: Text {
+    by_resource.has(name)
+      == ((old by_resource).has(name) or run.resources.any(usage => usage.resource == name))
+  }
+
+  for at, usage in run.resources {
+    invariant if has_distinct_resources(run) {
+      every name: Text {
+        is_added(
+          (old by_resource).get(name),
+          by_resource.get(name),
+          usage_in(run.resources[..at], name),
+          run,
+        )
+      }
+    }
+
+    invariant every name: Text {
+      by_resource.has(name)
+        == ((old by_resource).has(name) or run.resources[..at].any(done => done.resource == name))
+    }
+
+    edit totals = by_resource.get_or_insert(usage.resource, Totals {})
+    totals.run_count += 1
+    totals.utilization += usage.utilization
+    totals.busy += usage.busy()
+    totals.requests += run.requests_per_second
+    totals.successes += run.useful_throughput()
+  }
 }
 
 // This is the service demand law: demand is busy time divided by throughput.
@@ -137,4 +225,47 @@ proof fn successes_are_not_negative(runs: [Run]) {
   claim runs.sum(run => run.requests_per_second - run.failures_per_second) >= 0.0
 
   if runs.size > 0 { successes_are_not_negative(runs[..runs.size - 1]) }
+}
+
+// Says whether these are a resource's totals over the runs. It has none if no run measured it.
+spec fn are_totals_of(found: Totals?, resource: Text, all_runs: [Run]) -> Bool {
+  runs = measuring(resource, all_runs)
+  totals = found else return runs.size == 0
+  totals.run_count == runs.size
+    and runs.size > 0
+    and identical(totals.utilization, runs.sum(run => utilization_in(run, resource)))
+    and identical(totals.busy, runs.sum(run => busy_in(run, resource)))
+    and identical(totals.requests, runs.sum(run => run.requests_per_second))
+    and identical(
+      totals.successes,
+      runs.sum(run => run.requests_per_second - run.failures_per_second),
+    )
+}
+
+// Says whether a resource's totals grew by a run's usage of it, or stayed put if there was none.
+spec fn is_added(before: Totals?, after: Totals?, measured: Usage?, run: Run) -> Bool {
+  usage = measured else return identical(after, before)
+  start = before else Totals {}
+  after is some(totals)
+    and totals.run_count == start.run_count + 1
+    and identical(totals.utilization, start.utilization + usage.utilization)
+    and identical(totals.busy, start.busy + usage.utilization * usage.capacity)
+    and identical(totals.requests, start.requests + run.requests_per_second)
+    and identical(
+      totals.successes,
+      start.successes + (run.requests_per_second - run.failures_per_second),
+    )
+}
+
+proof fn one_more_run(before: Totals?, after: Totals?, resource: Text, runs: [Run], next: Run) {
+  require are_totals_of(before, resource, runs)
+  require is_added(before, after, usage_in(next.resources, resource), next)
+
+  claim are_totals_of(after, resource, runs + [next])
+
+  if usage_in(next.resources, resource) is none {
+    prove identical(measuring(resource, runs + [next]), measuring(resource, runs))
+  } else {
+    prove identical(measuring(resource, runs + [next]), measuring(resource, runs) + [next])
+  }
 }

@@ -3,7 +3,7 @@
 
 import ./audit { Field, Inconsistency, Mismatch }
 import ./curve { Curve }
-import ./levels { Level }
+import ./levels { Demand, Level }
 import ./peak { Decline, Measured, Peak, Point }
 import ./run { Run, Usage }
 
@@ -212,4 +212,61 @@ pub spec fn mean_successes(runs: [Run]) -> F64 {
 
 pub spec fn has_possible_failures(run: Run) -> Bool {
   0.0 <= run.failures_per_second <= run.requests_per_second <= 1e18
+}
+
+// Says whether a level counts just these runs, and has their demand for each resource they
+// measured.
+pub spec fn has_demands_of(level: Level, repeats: [Run]) -> Bool {
+  opaque
+  level.run_count == repeats.size and are_demands_of(level.demands, repeats)
+}
+
+pub spec fn are_demands_of(demands: [Demand], repeats: [Run]) -> Bool {
+  demands.all(demand => is_demand_of(demand, measuring(demand.resource, repeats)))
+    and every run in repeats {
+      every usage in run.resources { demands.any(demand => demand.resource == usage.resource) }
+    }
+}
+
+// Failures count toward the demand per request, but not the demand per success or the ceiling.
+pub spec fn is_demand_of(demand: Demand, runs: [Run]) -> Bool {
+  utilization = runs.sum(run => utilization_in(run, demand.resource)) / F64(runs.size)
+  busy = runs.sum(run => busy_in(run, demand.resource))
+  successes = runs.sum(run => run.requests_per_second - run.failures_per_second)
+
+  runs.size > 0
+    and identical(demand.utilization, utilization)
+    and identical(demand.seconds_per_request, busy / runs.sum(run => run.requests_per_second))
+    and identical(demand.seconds_per_success, if_finite(busy / successes))
+    and identical(demand.ceiling, if_finite(mean_successes(runs) / min(utilization, 1.0)))
+}
+
+pub spec fn measuring(resource: Text, runs: [Run]) -> [Run] {
+  runs.filter(run => usage_in(run.resources, resource) is not none)
+}
+
+pub spec fn usage_in(resources: [Usage], resource: Text) -> Usage? {
+  resources[try resources.find_where(usage => usage.resource == resource)]
+}
+
+pub spec fn utilization_in(run: Run, resource: Text) -> F64 {
+  if usage_in(run.resources, resource) is some(usage) { usage.utilization } else { 0.0 }
+}
+
+pub spec fn busy_in(run: Run, resource: Text) -> F64 {
+  if usage_in(run.resources, resource) is some(usage) {
+    usage.utilization * usage.capacity
+  } else {
+    0.0
+  }
+}
+
+pub spec fn has_distinct_resources(run: Run) -> Bool {
+  every i, usage in run.resources {
+    every j in 0..i { run.resources[j].resource != usage.resource }
+  }
+}
+
+spec fn if_finite(number: F64) -> F64? {
+  if number.is_finite() { number } else { none }
 }
