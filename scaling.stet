@@ -13,8 +13,9 @@ import ./src/levels as loads
 import ./src/pauses
 import ./src/peak as peaks
 import ./src/rules {
-  can_be_true, has_demands_of, has_neighbor_reaching, is_peak_of, is_before, is_best, is_fall,
-  is_from_best_to_heaviest, stays_down, is_true_of, is_within, mean_successes,
+  can_be_true, is_bottleneck_of, was_measured, has_sound_utilizations, has_demands_of,
+  has_neighbor_reaching, is_peak_of, is_before, is_best, is_fall, is_from_best_to_heaviest,
+  stays_down, is_true_of, is_within, mean_successes,
 }
 import ./src/run as input
 import ./src/summary
@@ -189,6 +190,12 @@ pub fn examine(runs: [Run], options: Options = Options {}) -> Report {
         ))
   }
 
+  // The bottleneck is read from the levels, so a used run measured it at the load that's given.
+  claim is_bottleneck_of(result.bottleneck, result.levels, options.saturation)
+  claim if result.bottleneck is :saturated(busiest, _) | :unsaturated(busiest) {
+    was_measured(busiest, usable)
+  }
+
   claim if result.bottleneck is :saturated(busiest, others) {
     busiest.demand.utilization >= options.saturation
       and others.all(other => other.utilization >= options.saturation)
@@ -196,8 +203,29 @@ pub fn examine(runs: [Run], options: Options = Options {}) -> Report {
 
   pause_seconds = required_pause(runs, options)
   used = runs.filter(run => reasons_to_exclude(run, pause_seconds, options.tolerance).is_empty())
+  prove identical(
+    used,
+    runs.filter(
+      run => can_be_true(run, options.tolerance)
+        and is_comparable(run, pause_seconds, options.tolerance)
+    ),
+  )
   levels = loads.levels_of(used)
+  prove every level in levels {
+    has_sound_utilizations(level) and every demand in level.demands {
+      was_measured(Reading { clients: level.clients, demand }, used)
+    }
+  } by {
+    loads.demands_were_measured(level, used)
+  }
+
   bottleneck = limits.find(levels, options.saturation)
+  prove if bottleneck is :saturated(busiest, _) | :unsaturated(busiest) {
+    was_measured(busiest, used)
+  } by {
+    unfold is_bottleneck_of(bottleneck, levels, options.saturation)
+  }
+
   decline = peaks.decline(levels, options.tolerance)
   measured = peaks.as_measured(levels, options.tolerance)
   prove if decline is some(found) and measured is some(best) {

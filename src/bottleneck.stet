@@ -1,6 +1,9 @@
 // Finds the resource that limits throughput.
 
 import ./levels { Demand, Level }
+import ./rules {
+  exceeds, has_sound_utilizations, is_bottleneck_of, is_busiest_at, saturates, are_well_formed,
+}
 
 // The utilization from which a resource counts as saturated.
 pub type Saturation = F64 where 0.0 < it <= 1.0
@@ -19,6 +22,9 @@ pub type Bottleneck =
 // The levels go from the lightest to the heaviest. The first saturation is the one that counts,
 // because whatever saturates later may only be a symptom, such as a CPU that spins on a full pool.
 pub fn find(levels: [Level], saturation: Saturation) -> Bottleneck {
+  proved require are_well_formed(levels), levels.all(has_sound_utilizations)
+
+  claim is_bottleneck_of(result, levels, saturation)
   claim (result is :saturated(_, _)) == any level in levels {
     any demand in level.demands { demand.utilization >= saturation }
   }
@@ -29,7 +35,15 @@ pub fn find(levels: [Level], saturation: Saturation) -> Bottleneck {
   }
 
   var closest: Reading? = none
-  for level in levels {
+  for at, level in levels {
+    invariant levels[..at].all(lighter => not saturates(lighter, saturation))
+    invariant if closest is some(so_far) {
+      levels[..at].any(lighter => is_busiest_at(so_far, lighter))
+        and levels[..at].all(lighter => not exceeds(lighter, so_far))
+    } else {
+      levels[..at].all(lighter => lighter.demands.size == 0)
+    }
+
     demand = level.demands.max_by(each => each.utilization) else continue
     reading = Reading { clients: level.clients, demand }
     if demand.utilization >= saturation {

@@ -41,3 +41,7 @@ test "the limit is the fullest resource, and not the one with the most demand" {
   disk = Usage { resource: "disk", utilization: 0.95 }
   expect summary([Run { ..steady(20, 100.0), resources: [cpu, disk] }]) == "disk saturated at 20"
 }
+
+test "one full repeat doesn't saturate a load whose mean has room" {
+  expect summary([at(8, 1.0, 0.1), at(8, 0.7, 0.1)]) == "cpu closest at 8"
+}

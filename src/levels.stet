@@ -3,8 +3,9 @@
 // These functions expect runs that have passed the audit, so no throughput is zero.
 
 import ./rules {
-  are_demands_of, has_demands_of, is_demand_of, measuring, usage_in, utilization_in, busy_in,
-  has_distinct_resources, are_well_formed, has_possible_failures, mean_successes,
+  are_demands_of, has_sound_utilizations, has_demands_of, is_demand_of, measuring, usage_in,
+  utilization_in, busy_in, has_distinct_resources, are_well_formed, has_possible_failures,
+  mean_successes,
 }
 import ./run { Run, Usage }
 
@@ -268,4 +269,44 @@ proof fn one_more_run(before: Totals?, after: Totals?, resource: Text, runs: [Ru
   } else {
     prove identical(measuring(resource, runs + [next]), measuring(resource, runs) + [next])
   }
+}
+
+// Each of a level's demands is of a resource that was measured, and its utilization is a number.
+pub proof fn demands_were_measured(level: Level, runs: [Run]) {
+  require has_demands_of(level, runs.filter(run => run.clients == level.clients))
+  require every run in runs { run.resources.all(usage => usage.utilization >= 0.0) }
+
+  claim has_sound_utilizations(level)
+  claim every demand in level.demands {
+    any run in runs {
+      run.clients == level.clients and run.resources.any(usage => usage.resource == demand.resource)
+    }
+  }
+
+  repeats = runs.filter(run => run.clients == level.clients)
+  prove are_demands_of(level.demands, repeats)
+  prove every run in runs {
+    every name: Text { utilization_in(run, name) >= 0.0 }
+  }
+
+  prove every demand in level.demands { demand.utilization >= 0.0 } by {
+    mean_is_not_negative(demand, repeats)
+  }
+}
+
+proof fn mean_is_not_negative(demand: Demand, repeats: [Run]) {
+  require is_demand_of(demand, measuring(demand.resource, repeats))
+  require every run in repeats { utilization_in(run, demand.resource) >= 0.0 }
+
+  claim demand.utilization >= 0.0
+
+  utilization_is_not_negative(measuring(demand.resource, repeats), demand.resource)
+}
+
+proof fn utilization_is_not_negative(runs: [Run], resource: Text) {
+  require every run in runs { utilization_in(run, resource) >= 0.0 }
+
+  claim runs.sum(run => utilization_in(run, resource)) >= 0.0
+
+  if runs.size > 0 { utilization_is_not_negative(runs[..runs.size - 1], resource) }
 }

@@ -2,6 +2,7 @@
 // records' fields, and call none of it.
 
 import ./audit { Field, Inconsistency, Mismatch }
+import ./bottleneck { Bottleneck, Reading }
 import ./curve { Curve }
 import ./levels { Demand, Level }
 import ./peak { Decline, Measured, Peak, Point }
@@ -269,4 +270,61 @@ pub spec fn has_distinct_resources(run: Run) -> Bool {
 
 spec fn if_finite(number: F64) -> F64? {
   if number.is_finite() { number } else { none }
+}
+
+pub spec fn is_bottleneck_of(found: Bottleneck, levels: [Level], saturation: F64) -> Bool {
+  opaque
+  match found {
+    :saturated(busiest, others) => busiest.demand.utilization >= saturation
+      and levels.any(
+        level => is_busiest_at(busiest, level)
+          and are_also_saturated(others, busiest, level, saturation)
+      )
+      and levels.all(level => level.clients >= busiest.clients or not saturates(level, saturation))
+    :unsaturated(busiest) => levels.any(level => is_busiest_at(busiest, level))
+      and levels.all(level => not saturates(level, saturation) and not exceeds(level, busiest))
+    :unmeasured => levels.all(level => level.demands.size == 0)
+  }
+}
+
+// Says whether a reading is one of this level's, and none there is busier.
+pub spec fn is_busiest_at(reading: Reading, level: Level) -> Bool {
+  level.clients == reading.clients
+    and level.demands.any(demand => identical(demand, reading.demand))
+    and not exceeds(level, reading)
+}
+
+spec fn are_also_saturated(
+  others: [Demand],
+  busiest: Reading,
+  level: Level,
+  saturation: F64,
+) -> Bool {
+  identical(
+    others,
+    level.demands.filter(
+      demand => demand.utilization >= saturation and demand.resource != busiest.demand.resource
+    ),
+  )
+}
+
+pub spec fn saturates(level: Level, saturation: F64) -> Bool {
+  level.demands.any(demand => demand.utilization >= saturation)
+}
+
+pub spec fn exceeds(level: Level, reading: Reading) -> Bool {
+  level.demands.any(demand => demand.utilization > reading.demand.utilization)
+}
+
+// Says whether none of a level's utilizations is negative or NaN.
+pub spec fn has_sound_utilizations(level: Level) -> Bool {
+  level.demands.all(demand => demand.utilization >= 0.0)
+}
+
+// Says whether one of these runs measured a reading's resource at its load.
+pub spec fn was_measured(reading: Reading, runs: [Run]) -> Bool {
+  any run in runs {
+    run.clients == reading.clients
+      and run.resources.any(usage => usage.resource == reading.demand.resource)
+  }
 }
