@@ -13,9 +13,9 @@ import ./src/levels as loads
 import ./src/pauses
 import ./src/peak as peaks
 import ./src/rules {
-  can_be_true, is_bottleneck_of, was_measured, has_sound_utilizations, has_demands_of,
-  has_neighbor_reaching, is_peak_of, is_before, is_best, is_fall, is_from_best_to_heaviest,
-  stays_down, is_true_of, is_within, mean_successes,
+  can_be_true, fits_pause, is_prevailing, is_bottleneck_of, was_measured, has_sound_utilizations,
+  has_demands_of, has_neighbor_reaching, is_peak_of, is_before, is_best, is_fall,
+  is_from_best_to_heaviest, stays_down, is_true_of, is_within, mean_successes,
 }
 import ./src/run as input
 import ./src/summary
@@ -96,6 +96,15 @@ pub fn examine(runs: [Run], options: Options = Options {}) -> Report {
       == (can_be_true(finding.run, options.tolerance)
         and is_comparable(finding.run, result.pause_seconds, options.tolerance))
   }
+
+  // The pause is the prevailing one among the runs that can be true, so it never excludes them all.
+  spec consistent = runs.filter(run => can_be_true(run, options.tolerance))
+  claim (result.pause_seconds is none) == (options.allows_mixed_pauses or consistent.size == 0)
+  claim if result.pause_seconds is some(pause) {
+    is_prevailing(pause, consistent, options.tolerance)
+  }
+
+  claim if consistent.size > 0 { result.findings.any(finding => finding.verdict is :used(_)) }
 
   // No run is accused of anything that isn't true of it.
   claim every finding in result.findings {
@@ -242,12 +251,33 @@ pub fn examine(runs: [Run], options: Options = Options {}) -> Report {
     Finding { run, verdict: :used(doubts.about(run, curve, options.tolerance)) }
   })
 
+  prove every i, run in runs {
+    identical(findings[i].run, run)
+      and (findings[i].verdict is :used(_))
+        == (can_be_true(run, options.tolerance)
+          and is_comparable(run, pause_seconds, options.tolerance))
+  }
+
+  prove every run in used {
+    findings.any(finding => finding.verdict is :used(_) and finding.run.clients == run.clients)
+  }
+
   Report { findings, pause_seconds, levels, bottleneck, fit, decline, fall: measured?.fall }
 }
 
 fn required_pause(runs: [Run], options: Options) -> F64? {
+  spec voters = runs.filter(run => can_be_true(run, options.tolerance))
+  claim (result is none) == (options.allows_mixed_pauses or voters.size == 0)
+  claim if result is some(pause) { is_prevailing(pause, voters, options.tolerance) }
+  claim if voters.size > 0 {
+    runs.any(
+      run => can_be_true(run, options.tolerance) and is_comparable(run, result, options.tolerance)
+    )
+  }
+
   if options.allows_mixed_pauses { return none }
   consistent = runs.filter(run => audit.inconsistencies(run, options.tolerance).is_empty())
+  prove identical(consistent, voters)
   pauses.prevailing(consistent, options.tolerance)
 }
 
@@ -270,7 +300,7 @@ fn fit_of(levels: [Level], measured: Measured?, tolerance: Tolerance) -> Fit {
 }
 
 spec fn is_comparable(run: Run, pause_seconds: F64?, tolerance: Tolerance) -> Bool {
-  if pause_seconds is some(pause) { pauses.fits(run, pause, tolerance) } else { true }
+  if pause_seconds is some(pause) { fits_pause(run, pause, tolerance) } else { true }
 }
 
 // Says whether a reason for excluding a run is true, in a report that holds runs to this pause.

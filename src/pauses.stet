@@ -4,22 +4,62 @@
 // These functions expect runs that have passed the audit.
 
 import ./audit { Tolerance }
+import ./rules { fits_pause, is_prevailing, traffic_can_be_true, votes_for }
 import ./run { Run }
 
 // Returns the pause that the most runs fit, the shortest in a tie, or none if there are no runs.
 pub fn prevailing(runs: [Run], tolerance: Tolerance) -> F64? {
+  proved require runs.all(run => traffic_can_be_true(run, tolerance))
+
+  claim (result is none) == runs.is_empty()
+  claim if result is some(pause) { is_prevailing(pause, runs, tolerance) }
+  claim if result is some(pause) { runs.any(run => fits_pause(run, pause, tolerance)) }
+
+  prove every run in runs { fits_pause(run, run.pause_seconds, tolerance) } by {
+    fits_its_own_pause(run, tolerance)
+  }
+
   shortest = runs.map(run => shortest_fitting(run, tolerance)).sorted()
   longest = runs.map(run => longest_fitting(run, tolerance)).sorted()
   candidates = runs.map(run => run.pause_seconds).sorted()
 
-  // The runs that fit are those whose range has begun, less those whose range has ended.
-  try candidates.max_by(pause => {
-    shortest.partition_point(start => start <= pause) - longest.partition_point(end => end < pause)
-  })
+  prove is_ascending(shortest) and is_ascending(longest)
+  prove every pause in candidates {
+    count_ranges(pause, shortest, longest) == votes_for(pause, runs, tolerance)
+  } by {
+    prove shortest.count(start => start <= pause)
+      == runs.count(run => shortest_fitting(run, tolerance) <= pause)
+    prove longest.count(end => end < pause)
+      == runs.count(run => longest_fitting(run, tolerance) < pause)
+    votes_are_begun_less_ended(runs, pause, tolerance)
+  }
+
+  chosen = try candidates.max_by(pause => count_ranges(pause, shortest, longest))
+
+  spec most = votes_for(chosen, runs, tolerance)
+  prove every pause in candidates { pause >= 0.0 }
+  prove every pause in candidates { votes_for(pause, runs, tolerance) <= most }
+  prove every pause in candidates { votes_for(pause, runs, tolerance) < most or chosen <= pause }
+  prove every run in runs { candidates.any(pause => identical(pause, run.pause_seconds)) }
+  chosen
+}
+
+// Counts the ranges that hold a pause, which are those that have begun, less those that have ended.
+fn count_ranges(pause: F64, starts: [F64], ends: [F64]) -> Int {
+  claim if is_ascending(starts) and is_ascending(ends) {
+    result == starts.count(start => start <= pause) - ends.count(end => end < pause)
+  } by {
+    begun_are_counted(starts, pause)
+    ended_are_counted(ends, pause)
+  }
+
+  starts.partition_point(start => start <= pause) - ends.partition_point(end => end < pause)
 }
 
 // Says whether the run would have put about the same load on the system with this pause.
 pub fn fits(run: Run, pause: F64, tolerance: Tolerance) -> Bool {
+  claim result == fits_pause(run, pause, tolerance)
+
   shortest_fitting(run, tolerance) <= pause <= longest_fitting(run, tolerance)
 }
 
@@ -35,4 +75,53 @@ fn longest_fitting(run: Run, tolerance: Tolerance) -> F64 {
 // itself, which may be zero.
 fn slack(run: Run, tolerance: Tolerance) -> F64 {
   tolerance * F64(run.clients) / run.requests_per_second
+}
+
+proof fn fits_its_own_pause(run: Run, tolerance: Tolerance) {
+  require traffic_can_be_true(run, tolerance)
+
+  claim fits_pause(run, run.pause_seconds, tolerance)
+
+  // A run that finished nothing would imply no clients, and no tolerance allows for that.
+  prove tolerance * F64(run.clients) < F64(run.clients)
+  prove run.requests_per_second > 0.0
+  prove slack(run, tolerance) >= 0.0
+}
+
+spec fn is_ascending(xs: [F64]) -> Bool {
+  every i in 0..xs.size {
+    every j in 0..i { xs[j] <= xs[i] }
+  }
+}
+
+proof fn begun_are_counted(starts: [F64], pause: F64) {
+  require is_ascending(starts)
+
+  claim starts.is_partitioned(start => start <= pause)
+  claim every i, start in starts {
+    (start <= pause) == (i < starts.count(other => other <= pause))
+  }
+
+  if starts.size > 0 { begun_are_counted(starts[..starts.size - 1], pause) }
+}
+
+proof fn ended_are_counted(ends: [F64], pause: F64) {
+  require is_ascending(ends)
+
+  claim ends.is_partitioned(end => end < pause)
+  claim every i, end in ends { (end < pause) == (i < ends.count(other => other < pause)) }
+
+  if ends.size > 0 { ended_are_counted(ends[..ends.size - 1], pause) }
+}
+
+proof fn votes_are_begun_less_ended(runs: [Run], pause: F64, tolerance: Tolerance) {
+  require runs.all(run => fits_pause(run, run.pause_seconds, tolerance))
+
+  claim votes_for(pause, runs, tolerance)
+    == runs.count(run => shortest_fitting(run, tolerance) <= pause)
+      - runs.count(run => longest_fitting(run, tolerance) < pause)
+
+  if runs.size > 0 {
+    votes_are_begun_less_ended(runs[..runs.size - 1], pause, tolerance)
+  }
 }

@@ -99,6 +99,26 @@ spec fn agrees(reported: F64, implied: F64, tolerance: F64) -> Bool {
   (implied - reported).abs() <= tolerance * reported
 }
 
+// A pause may be off by the tolerance times the interval between a client's requests.
+pub spec fn fits_pause(run: Run, pause: F64, tolerance: F64) -> Bool {
+  allowed = tolerance * F64(run.clients) / run.requests_per_second
+  run.pause_seconds - allowed <= pause <= run.pause_seconds + allowed
+}
+
+pub spec fn votes_for(pause: F64, runs: [Run], tolerance: F64) -> Int {
+  runs.count(run => fits_pause(run, pause, tolerance))
+}
+
+// Of the runs' own pauses, the one that the most runs fit prevails, and the shortest in a tie.
+pub spec fn is_prevailing(pause: F64, runs: [Run], tolerance: F64) -> Bool {
+  opaque
+  most = votes_for(pause, runs, tolerance)
+  runs.any(run => identical(run.pause_seconds, pause)) and every run in runs {
+    votes = votes_for(run.pause_seconds, runs, tolerance)
+    votes < most or (votes == most and pause <= run.pause_seconds)
+  }
+}
+
 pub spec fn is_within(load: F64, levels: [Level]) -> Bool {
   (any level in levels { F64(level.clients) <= load })
     and any level in levels { F64(level.clients) >= load }
