@@ -1,6 +1,8 @@
 // Tries the package as a user sees it, on systems whose truth is known and on hostile numbers.
 
-import scaling { Options, Report, Run, Usage, examine }
+import scaling { Doubt, Options, Report, Run, Usage, examine }
+
+import ../src/samples { pausing, steady, using }
 
 // Solves a closed network of single queues exactly, by mean value analysis. Nothing here comes from
 // the package, and the system doesn't follow its curve.
@@ -89,6 +91,7 @@ fn agree(a: Report, b: Report) -> Bool {
     and a.bottleneck == b.bottleneck
     and a.fit == b.fit
     and a.decline == b.decline
+    and a.fall == b.fall
 }
 
 // The sketches' sums are exact, so their order can't even change the rounding.
@@ -100,6 +103,53 @@ test "the order of the runs doesn't matter" (sketches: List<Sketch>) {
 test "the conclusions are the same without the excluded runs" (sketches: List<Sketch>) {
   report = examine(sketches.map(sketch => sketch.run()))
   expect agree(report, examine(used_runs(report), Options { allows_mixed_pauses: true }))
+}
+
+// These pauses are close together, so a run often fits some of the others' and not the rest.
+test "a run that's excluded for its pause doesn't sway which pause prevails" (steps: List<u8>) {
+  report = examine(steps.map(step => pausing(F64(step % 16) / 50.0)))
+  again = examine(used_runs(report))
+  expect again.pause_seconds == report.pause_seconds and agree(report, again)
+}
+
+test "a used run has just the doubts that are true of it" (sketches: List<Sketch>) {
+  tolerance = each(0.05, 0.3)
+  runs = sketches.map(sketch => {
+    var run = sketch.run()
+    run.resources[0].capacity = 8.0
+    run
+  })
+
+  report = examine(runs, Options { tolerance })
+  for finding in report.findings {
+    :used(doubts) = finding.verdict else continue
+    run = finding.run
+    var expected = List<Doubt>()
+    demand = 8.0 * run.resources[0].utilization / run.requests_per_second
+    if demand > (1.0 + tolerance) * run.response_seconds {
+      expected.push(:demand_exceeds_response("cpu"))
+    }
+
+    if report.fit is :fitted(curve, _) {
+      predicted = curve.throughput(F64(run.clients))
+      error = run.requests_per_second - run.failures_per_second - predicted
+      if error.abs() > tolerance * predicted { expected.push(:off_curve(predicted)) }
+    }
+
+    expect doubts == expected
+  }
+}
+
+test "of equally busy resources, the one at the lighter load is named, and then the first by name" {
+  busy = each(0.5, 0.95)
+  report = examine([
+    using(steady(16, 200.0), [("bus", busy)]),
+    using(steady(8, 100.0), [("pool", busy), ("cpu", busy), ("disk", busy)]),
+  ])
+
+  expect report.bottleneck is :saturated(named, _) | :unsaturated(named)
+    and named.clients == 8
+    and named.demand.resource == "cpu"
 }
 
 test "a level's throughput is the mean of its successes" (sketches: List<Sketch>) {
