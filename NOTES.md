@@ -15,7 +15,7 @@
 - Numbers have to agree within 5%, unless the caller chooses otherwise.
 - Runs that differ from the prevailing pause are excluded, since their client counts would be a different kind of load. An option allows them.
 - A run in which every request failed is used if its numbers agree, with a useful throughput of zero, since leaving it out would hide a collapse.
-- The prevailing pause is the one that the most consistent runs fit, and the shortest in a tie. A run fits a pause that's off by no more than the tolerance times the interval between a client's requests.
+- The prevailing pause is one of the consistent runs' own: the one that the most of them fit, and the shortest in a tie. A run fits a pause that's off by no more than the tolerance times the interval between a client's requests.
 - Repeats of a load are averaged before anything is concluded, so a resource is saturated only if its mean utilization at a load is.
 - Among equally busy resources, the one that's named is at the lighter load, and then first by name.
 - Each load has the same weight in the fit, however often it was repeated. A load at which everything failed isn't fitted, and counts toward neither the three loads nor the measured range. It does count toward the decline and the fall.
