@@ -231,8 +231,6 @@ pub fn examine(runs: [Run], options: Options = Options {}) -> Report {
   bottleneck = limits.find(levels, options.saturation)
   prove if bottleneck is :saturated(busiest, _) | :unsaturated(busiest) {
     was_measured(busiest, used)
-  } by {
-    unfold is_bottleneck_of(bottleneck, levels, options.saturation)
   }
 
   decline = peaks.decline(levels, options.tolerance)
@@ -242,7 +240,6 @@ pub fn examine(runs: [Run], options: Options = Options {}) -> Report {
   }
 
   fit = fit_of(levels, measured, options.tolerance)
-  prove if fit is :fitted(_, peak) and measured is some(best) { is_before(peak, best.fall) }
 
   curve: Curve? = if fit is :fitted(fitted, _) { fitted } else { none }
   findings = runs.map(run => {

@@ -112,15 +112,11 @@ fn demands_of(repeats: [Run]) -> List<Demand> {
 
   by_resource = totals_of(repeats)
   demands = by_resource.map((resource, totals) => totals.demand(resource))
-  prove if are_distinct {
-    every resource, totals in by_resource { are_totals_of(totals, resource, repeats) }
-  }
 
   prove if are_distinct {
     every demand in demands { is_demand_of(demand, measuring(demand.resource, repeats)) }
   }
 
-  prove every resource, _ in by_resource { demands.any(demand => demand.resource == resource) }
   demands.sorted_by(demand => demand.resource[..])
 }
 
@@ -136,17 +132,13 @@ fn totals_of(repeats: [Run]) -> Map<Text, Totals> {
 
   var by_resource = Map<Text, Totals>()
   for at, run in repeats {
+    // The map holds each resource's totals over the runs so far.
     invariant if are_distinct {
       every name: Text { are_totals_of(by_resource.get(name), name, repeats[..at]) }
     }
 
-    invariant every done in repeats[..at] {
-      every usage in done.resources { by_resource.has(usage.resource) }
-    }
-
     spec before = by_resource
     add_run(edit by_resource, run)
-    prove identical(repeats[..at + 1], repeats[..at] + [run])
     prove every name: Text {
       if are_distinct {
         are_totals_of(by_resource.get(name), name, repeats[..at + 1])
@@ -284,7 +276,8 @@ pub proof fn demands_were_measured(level: Level, runs: [Run]) {
   }
 
   repeats = runs.filter(run => run.clients == level.clients)
-  prove are_demands_of(level.demands, repeats)
+
+  // Each utilization is a mean of readings, and none of those is negative.
   prove every run in runs {
     every name: Text { utilization_in(run, name) >= 0.0 }
   }

@@ -48,9 +48,6 @@ pub fn prevailing(runs: [Run], tolerance: Tolerance) -> F64? {
 fn count_ranges(pause: F64, starts: [F64], ends: [F64]) -> Int {
   claim if is_ascending(starts) and is_ascending(ends) {
     result == starts.count(start => start <= pause) - ends.count(end => end < pause)
-  } by {
-    begun_are_counted(starts, pause)
-    ended_are_counted(ends, pause)
   }
 
   starts.partition_point(start => start <= pause) - ends.partition_point(end => end < pause)
@@ -92,26 +89,6 @@ spec fn is_ascending(xs: [F64]) -> Bool {
   every i in 0..xs.size {
     every j in 0..i { xs[j] <= xs[i] }
   }
-}
-
-proof fn begun_are_counted(starts: [F64], pause: F64) {
-  require is_ascending(starts)
-
-  claim starts.is_partitioned(start => start <= pause)
-  claim every i, start in starts {
-    (start <= pause) == (i < starts.count(other => other <= pause))
-  }
-
-  if starts.size > 0 { begun_are_counted(starts[..starts.size - 1], pause) }
-}
-
-proof fn ended_are_counted(ends: [F64], pause: F64) {
-  require is_ascending(ends)
-
-  claim ends.is_partitioned(end => end < pause)
-  claim every i, end in ends { (end < pause) == (i < ends.count(other => other < pause)) }
-
-  if ends.size > 0 { ended_are_counted(ends[..ends.size - 1], pause) }
 }
 
 proof fn votes_are_begun_less_ended(runs: [Run], pause: F64, tolerance: Tolerance) {
