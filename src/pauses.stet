@@ -3,6 +3,8 @@
 //
 // These functions expect runs that have passed the audit.
 
+part proofs/pauses
+
 import ./audit { Tolerance }
 import ./rules { fits_pause, is_prevailing, traffic_can_be_true, votes_for }
 import ./run { Run }
@@ -72,33 +74,4 @@ fn longest_fitting(run: Run, tolerance: Tolerance) -> F64 {
 // itself, which may be zero.
 fn slack(run: Run, tolerance: Tolerance) -> F64 {
   tolerance * F64(run.clients) / run.requests_per_second
-}
-
-proof fn fits_its_own_pause(run: Run, tolerance: Tolerance) {
-  require traffic_can_be_true(run, tolerance)
-
-  claim fits_pause(run, run.pause_seconds, tolerance)
-
-  // A run that finished nothing would imply no clients, and no tolerance allows for that.
-  prove tolerance * F64(run.clients) < F64(run.clients)
-  prove run.requests_per_second > 0.0
-  prove slack(run, tolerance) >= 0.0
-}
-
-spec fn is_ascending(xs: [F64]) -> Bool {
-  every i in 0..xs.size {
-    every j in 0..i { xs[j] <= xs[i] }
-  }
-}
-
-proof fn votes_are_begun_less_ended(runs: [Run], pause: F64, tolerance: Tolerance) {
-  require runs.all(run => fits_pause(run, run.pause_seconds, tolerance))
-
-  claim votes_for(pause, runs, tolerance)
-    == runs.count(run => shortest_fitting(run, tolerance) <= pause)
-      - runs.count(run => longest_fitting(run, tolerance) < pause)
-
-  if runs.size > 0 {
-    votes_are_begun_less_ended(runs[..runs.size - 1], pause, tolerance)
-  }
 }
