@@ -12,10 +12,11 @@ import ./src/doubts
 import ./src/levels as loads
 import ./src/pauses
 import ./src/peak as peaks
+import ./src/rounding
 import ./src/rules {
   can_be_true, fits_pause, is_prevailing, is_bottleneck_of, was_measured, has_sound_utilizations,
   has_demands_of, has_neighbor_reaching, is_peak_of, is_before, is_best, is_fall,
-  is_from_best_to_heaviest, stays_down, is_true_of, is_within, mean_successes,
+  is_from_best_to_heaviest, stays_down, is_true_of, is_within, is_rounded_from, mean_successes,
 }
 import ./src/run as input
 import ./src/summary
@@ -133,7 +134,7 @@ pub fn examine(runs: [Run], options: Options = Options {}) -> Report {
       and is_comparable(run, result.pause_seconds, options.tolerance)
   )
   claim every level in result.levels {
-    identical(
+    is_rounded_from(
       level.useful_throughput,
       mean_successes(usable.filter(run => run.clients == level.clients)),
     )
@@ -200,14 +201,14 @@ pub fn examine(runs: [Run], options: Options = Options {}) -> Report {
   }
 
   // The bottleneck is read from the levels, so a used run measured it at the load that's given.
-  claim is_bottleneck_of(result.bottleneck, result.levels, options.saturation)
+  spec threshold = (1.0 - 1e-11) * options.saturation
+  claim is_bottleneck_of(result.bottleneck, result.levels, threshold)
   claim if result.bottleneck is :saturated(busiest, _) | :unsaturated(busiest) {
     was_measured(busiest, usable)
   }
 
   claim if result.bottleneck is :saturated(busiest, others) {
-    busiest.demand.utilization >= options.saturation
-      and others.all(other => other.utilization >= options.saturation)
+    busiest.demand.utilization >= threshold and others.all(other => other.utilization >= threshold)
   }
 
   pause_seconds = required_pause(runs, options)
@@ -228,7 +229,8 @@ pub fn examine(runs: [Run], options: Options = Options {}) -> Report {
     loads.demands_were_measured(level, used)
   }
 
-  bottleneck = limits.find(levels, options.saturation)
+  // A utilization that was rounded down still reaches a threshold such as 5/6.
+  bottleneck = limits.find(levels, (1.0 - rounding.margin) * options.saturation)
   prove if bottleneck is :saturated(busiest, _) | :unsaturated(busiest) {
     was_measured(busiest, used)
   }

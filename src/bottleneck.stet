@@ -21,7 +21,7 @@ pub type Bottleneck =
 
 // The levels go from the lightest to the heaviest. The first saturation is the one that counts,
 // because whatever saturates later may only be a symptom, such as a CPU that spins on a full pool.
-pub fn find(levels: [Level], saturation: Saturation) -> Bottleneck {
+pub fn find(levels: [Level], saturation: F64) -> Bottleneck {
   proved require are_well_formed(levels), levels.all(has_sound_utilizations)
 
   claim is_bottleneck_of(result, levels, saturation)

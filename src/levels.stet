@@ -4,10 +4,11 @@
 
 part proofs/levels
 
+import ./rounding { rounded }
 import ./rules {
   are_demands_of, has_sound_utilizations, has_demands_of, is_demand_of, measuring, usage_in,
   utilization_in, busy_in, has_distinct_resources, are_well_formed, has_possible_failures,
-  mean_successes,
+  is_rounded_from, mean_successes,
 }
 import ./run { Run, Usage }
 
@@ -15,7 +16,7 @@ import ./run { Run, Usage }
 pub data Level {
   clients: Int,
   run_count: Int,
-  // The mean of the runs' successful requests per second.
+  // The mean of the runs' successful requests per second, to twelve significant digits.
   useful_throughput: F64,
   // In order of the resources' names.
   demands: List<Demand>,
@@ -27,6 +28,7 @@ pub fn Level.has_successes(self) -> Bool { @useful_throughput > 0.0 }
 // What one resource did at one load, over the runs that measured it.
 pub data Demand {
   resource: Text,
+  // The mean of the readings, to twelve significant digits.
   utilization: F64,
   // The busy time that a request takes, summed over the resource's cores, disks or connections.
   seconds_per_request: F64,
@@ -57,7 +59,7 @@ pub fn levels_of(runs: [Run]) -> List<Level> {
   }
 
   claim every level in result {
-    identical(
+    is_rounded_from(
       level.useful_throughput,
       mean_successes(runs.filter(run => run.clients == level.clients)),
     )
@@ -93,7 +95,7 @@ pub fn levels_of(runs: [Run]) -> List<Level> {
 fn level_of(clients: Int, repeats: [Run]) -> Level {
   claim result.clients == clients
   claim if repeats.all(has_distinct_resources) { has_demands_of(result, repeats) }
-  claim identical(result.useful_throughput, mean_successes(repeats))
+  claim is_rounded_from(result.useful_throughput, mean_successes(repeats))
   claim if repeats.size > 0 and repeats.all(has_possible_failures) {
     result.useful_throughput >= 0.0
   } by {
@@ -103,7 +105,7 @@ fn level_of(clients: Int, repeats: [Run]) -> Level {
   Level {
     clients,
     run_count: repeats.size,
-    useful_throughput: repeats.sum(run => run.useful_throughput()) / F64(repeats.size),
+    useful_throughput: rounded(repeats.sum(run => run.useful_throughput()) / F64(repeats.size)),
     demands: demands_of(repeats),
   }
 }
@@ -201,11 +203,11 @@ fn Totals.demand(self, resource: Str) -> Demand {
   utilization = @utilization / F64(@run_count)
   Demand {
     resource,
-    utilization,
+    utilization: rounded(utilization),
     seconds_per_request: @busy / @requests,
     seconds_per_success: quotient(@busy, @successes),
     // A reading just over 100% mustn't put the ceiling below what was delivered.
-    ceiling: quotient(@successes / F64(@run_count), min(utilization, 1.0)),
+    ceiling: quotient(@successes / F64(@run_count), min(utilization, 1.0)).map(rounded),
   }
 }
 

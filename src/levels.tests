@@ -45,6 +45,11 @@ test "an idle resource has no ceiling, and an overfull one's is what was deliver
   expect found.map(demand => demand.ceiling) == [none, 100.0]
 }
 
+test "a full resource's ceiling isn't below the rounded throughput" {
+  level = levels_of([using(failing(steady(16, 1302.6), 302.6), [("cpu", each(1.0, 1.02))])])[0]
+  expect level.useful_throughput == 1000.0 and level.demands[0].ceiling == 1000.0
+}
+
 test "there's no demand per success when nothing succeeds" {
   found = demands([using(failing(steady(8, 100.0), 100.0), [("cpu", 0.5)])])[0]
   expect found.seconds_per_request == 0.005 and found.seconds_per_success is none

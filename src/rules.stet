@@ -227,6 +227,11 @@ pub spec fn has_neighbor_reaching(throughput: F64, load: F64, levels: [Level]) -
   }
 }
 
+// Says whether a number is the same as another, but for rounding beyond its eleventh digit.
+pub spec fn is_rounded_from(short: F64, x: F64) -> Bool {
+  identical(short, x) or (x > 0.0 and (1.0 - 1e-11) * x <= short <= (1.0 + 1e-11) * x)
+}
+
 pub spec fn mean_successes(runs: [Run]) -> F64 {
   runs.sum(run => run.requests_per_second - run.failures_per_second) / F64(runs.size)
 }
@@ -254,12 +259,17 @@ pub spec fn is_demand_of(demand: Demand, runs: [Run]) -> Bool {
   utilization = runs.sum(run => utilization_in(run, demand.resource)) / F64(runs.size)
   busy = runs.sum(run => busy_in(run, demand.resource))
   successes = runs.sum(run => run.requests_per_second - run.failures_per_second)
+  ceiling = mean_successes(runs) / min(utilization, 1.0)
 
   runs.size > 0
-    and identical(demand.utilization, utilization)
+    and is_rounded_from(demand.utilization, utilization)
     and identical(demand.seconds_per_request, busy / runs.sum(run => run.requests_per_second))
     and identical(demand.seconds_per_success, if_finite(busy / successes))
-    and identical(demand.ceiling, if_finite(mean_successes(runs) / min(utilization, 1.0)))
+    and (if demand.ceiling is some(short) {
+      ceiling.is_finite() and is_rounded_from(short, ceiling)
+    } else {
+      not ceiling.is_finite()
+    })
 }
 
 pub spec fn measuring(resource: Text, runs: [Run]) -> [Run] {

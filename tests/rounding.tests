@@ -25,6 +25,10 @@ test "the order of the repeats doesn't decide whether they're saturated" {
   expect limit(with_cpu(readings)) == ("cpu", 8)
 }
 
+test "a mean that's really below the threshold isn't saturated" {
+  expect limit(with_cpu([0.85, each(0.94, 0.9499999999)])) is none
+}
+
 test "repeating a reading doesn't lose it a tie between resources" {
   expect limit(with_cpu([0.95, 0.95, 0.95]) + [using(steady(8, 700.0), [("disk", 0.95)])])
     == ("cpu", 8)

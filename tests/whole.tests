@@ -2,6 +2,7 @@
 
 import scaling { Doubt, Options, Report, Run, Usage, examine }
 
+import ../src/rounding { rounded }
 import ../src/samples { pausing, steady, using }
 
 // Solves a closed network of single queues exactly, by mean value analysis. Nothing here comes from
@@ -159,7 +160,7 @@ test "a level's throughput is the mean of its successes" (sketches: List<Sketch>
     successes =
       repeats.sum(run => run.requests_per_second) - repeats.sum(run => run.failures_per_second)
     expect level.run_count == repeats.size
-      and level.useful_throughput == successes / F64(repeats.size)
+      and level.useful_throughput == rounded(successes / F64(repeats.size))
   }
 }
 

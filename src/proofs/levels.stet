@@ -83,7 +83,18 @@ proof fn mean_is_not_negative(demand: Demand, repeats: [Run]) {
 
   claim demand.utilization >= 0.0
 
-  utilization_is_not_negative(measuring(demand.resource, repeats), demand.resource)
+  runs = measuring(demand.resource, repeats)
+  utilization_is_not_negative(runs, demand.resource)
+  rounding_keeps_the_sign(
+    demand.utilization,
+    runs.sum(run => utilization_in(run, demand.resource)) / F64(runs.size),
+  )
+}
+
+proof fn rounding_keeps_the_sign(short: F64, x: F64) {
+  require is_rounded_from(short, x), x >= 0.0
+
+  claim short >= 0.0
 }
 
 proof fn utilization_is_not_negative(runs: [Run], resource: Text) {
