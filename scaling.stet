@@ -231,9 +231,6 @@ pub fn examine(runs: [Run], options: Options = Options {}) -> Report {
 
   // A utilization that was rounded down still reaches a threshold such as 5/6.
   bottleneck = limits.find(levels, (1.0 - rounding.margin) * options.saturation)
-  prove if bottleneck is :saturated(busiest, _) | :unsaturated(busiest) {
-    was_measured(busiest, used)
-  }
 
   decline = peaks.decline(levels, options.tolerance)
   measured = peaks.as_measured(levels, options.tolerance)

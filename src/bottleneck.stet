@@ -36,6 +36,7 @@ pub fn find(levels: [Level], saturation: F64) -> Bottleneck {
 
   var closest: Reading? = none
   for at, level in levels {
+    // Nothing lighter saturated, so the first saturation that's found is the lightest.
     invariant levels[..at].all(lighter => not saturates(lighter, saturation))
     invariant if closest is some(so_far) {
       levels[..at].any(lighter => is_busiest_at(so_far, lighter))
