@@ -35,3 +35,6 @@ pub fn lawful(loads: [Int], solo: F64, contention: F64, coordination: F64) -> Li
     steady(clients, solo * n / (1.0 + contention * (n - 1.0) + coordination * n * (n - 1.0)))
   })
 }
+
+// A run in which no request finished.
+pub fn hung(clients: Int) -> Run { Run { ..steady(clients, 0.0), response_seconds: 0.0 } }
