@@ -17,6 +17,7 @@ import ./src/rules {
   can_be_true, fits_pause, is_prevailing, is_bottleneck_of, was_measured, has_sound_utilizations,
   has_demands_of, has_neighbor_reaching, is_peak_of, is_before, is_best, is_fall,
   is_from_best_to_heaviest, stays_down, is_true_of, is_within, is_rounded_from, mean_successes,
+  is_sound_hang,
 }
 import ./src/run as input
 import ./src/summary
@@ -143,6 +144,17 @@ pub fn examine(runs: [Run], options: Options = Options {}) -> Report {
   // Its utilizations, demands and ceilings come from the same runs, and from no others.
   claim every level in result.levels {
     has_demands_of(level, usable.filter(run => run.clients == level.clients))
+  }
+
+  // A hang is never lost, and a load at which nothing finished has no useful throughput.
+  claim every finding in result.findings {
+    if is_sound_hang(finding.run, options.tolerance) { finding.verdict is :used(_) }
+  }
+
+  claim every level in result.levels {
+    if usable.all(run => run.clients != level.clients or run.requests_per_second == 0.0) {
+      level.useful_throughput == 0.0
+    }
   }
 
   // A curve needs three levels with successes, and a peak outside them is labeled.

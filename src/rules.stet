@@ -20,12 +20,27 @@ pub spec fn traffic_can_be_true(run: Run, tolerance: F64) -> Bool {
   run.clients >= 1
     and is_measurement(rate)
     and 0.0 <= failures <= rate
-    and is_measurement(run.response_seconds)
+    and not is_out_of_range(:response_seconds, run)
     and is_measurement(run.pause_seconds)
-    and (if run.failure_seconds is some(seconds) { is_measurement(seconds) } else { true })
+    and not is_out_of_range(:failure_seconds, run)
     and agrees(F64(run.clients), waiting + rate * run.pause_seconds, tolerance)
     and (if run.in_progress is some(count) {
       is_measurement(count) and agrees(count, waiting, tolerance)
+    } else {
+      true
+    })
+}
+
+// Says whether nothing finished in a run, and none of its other numbers is wrong. Its response
+// time and its failure time may hold anything, and its pause needn't be like any other run's.
+pub spec fn is_sound_hang(run: Run, tolerance: F64) -> Bool {
+  run.requests_per_second == 0.0
+    and run.failures_per_second == 0.0
+    and run.clients >= 1
+    and is_measurement(run.pause_seconds)
+    and resources_can_be_true(run.resources, tolerance)
+    and (if run.in_progress is some(count) {
+      is_measurement(count) and agrees(count, F64(run.clients), tolerance)
     } else {
       true
     })
@@ -66,9 +81,11 @@ spec fn is_out_of_range(field: Field, run: Run) -> Bool {
     :clients => run.clients < 1
     :requests_per_second => not is_measurement(run.requests_per_second)
     :failures_per_second => not is_measurement(run.failures_per_second)
-    :response_seconds => not is_measurement(run.response_seconds)
+    :response_seconds => timed_by_response(run) != 0.0 and not is_measurement(run.response_seconds)
     :pause_seconds => not is_measurement(run.pause_seconds)
-    :failure_seconds => run.failure_seconds is some(seconds) and not is_measurement(seconds)
+    :failure_seconds => run.failures_per_second != 0.0
+      and run.failure_seconds is some(seconds)
+      and not is_measurement(seconds)
     :in_progress => run.in_progress is some(count) and not is_measurement(count)
     :utilization(name) =>
       run.resources.any(usage => usage.resource == name and not is_measurement(usage.utilization))
@@ -83,14 +100,20 @@ spec fn is_mismatch(quoted: Mismatch, reported: F64, implied: F64, tolerance: F6
     and not agrees(reported, implied, tolerance)
 }
 
+// If nothing finished, every client is waiting. A time that covers no requests adds none.
 spec fn waiting_clients(run: Run) -> F64 {
-  rate = run.requests_per_second
+  if run.requests_per_second == 0.0 { return F64(run.clients) }
+  timed = timed_by_response(run)
   failures = run.failures_per_second
-  if run.failure_seconds is some(seconds) {
-    (rate - failures) * run.response_seconds + failures * seconds
-  } else {
-    rate * run.response_seconds
-  }
+  for_responses = if timed == 0.0 { 0.0 } else { timed * run.response_seconds }
+  seconds = run.failure_seconds else return for_responses
+  for_responses + if failures == 0.0 { 0.0 } else { failures * seconds }
+}
+
+// The requests per second that the response time covers.
+spec fn timed_by_response(run: Run) -> F64 {
+  rate = run.requests_per_second
+  if run.failure_seconds is none { rate } else { rate - run.failures_per_second }
 }
 
 spec fn is_measurement(number: F64) -> Bool { 0.0 <= number <= 1e18 }
@@ -99,8 +122,10 @@ spec fn agrees(reported: F64, implied: F64, tolerance: F64) -> Bool {
   (implied - reported).abs() <= tolerance * reported
 }
 
-// A pause may be off by the tolerance times the interval between a client's requests.
+// A pause may be off by the tolerance times the interval between a client's requests. If nothing
+// finished, any pause fits.
 pub spec fn fits_pause(run: Run, pause: F64, tolerance: F64) -> Bool {
+  if run.requests_per_second == 0.0 { return true }
   allowed = tolerance * F64(run.clients) / run.requests_per_second
   run.pause_seconds - allowed <= pause <= run.pause_seconds + allowed
 }

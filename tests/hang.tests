@@ -51,3 +51,48 @@ test "a time that covers no requests is ignored" {
   expect examine(healthy + [dead]).findings[4].verdict
     == :excluded([:bad_number(:response_seconds)])
 }
+
+// Every client pauses for a second, so a run with another pause would be excluded.
+fn paced(clients: Int, rate: F64) -> Run {
+  Run { ..steady(clients, rate), response_seconds: F64(clients) / rate - 1.0, pause_seconds: 1.0 }
+}
+
+type Heavier = Int where it > 32
+
+test "a hang is the fall, whatever its times and its pause" (
+  clients: Heavier,
+  response_seconds: F64,
+  failure_seconds: F64?,
+  pause: u16,
+) {
+  hang = Run {
+    clients,
+    requests_per_second: each(0.0, -0.0),
+    failures_per_second: 0.0,
+    response_seconds,
+    failure_seconds,
+    pause_seconds: F64(pause) / 10.0,
+  }
+
+  report = examine([paced(1, 0.9), paced(8, 7.0), paced(32, 25.0), using(hang, [("cpu", 0.5)])])
+  expect report.findings.all(finding => finding.verdict is :used(_))
+  expect report.levels[3].useful_throughput == 0.0 and report.fall == clients
+  expect not "{report}".contains("NaN") and not "{report}".contains("Infinity")
+  expect not "{report}".contains("-0")
+}
+
+test "the mean of no requests changes nothing" (drawn: F64, has_failed: [Bool; 4]) {
+  nothing = each(drawn, F64.nan(), F64.infinity(), -1.0)
+  runs = base()
+  plain = List.filled_by(4, i => {
+    failing(runs[i], if has_failed[i] { runs[i].requests_per_second } else { 0.0 })
+  })
+
+  timed_apart = plain.map(run => if run.failures_per_second == 0.0 {
+    Run { ..run, failure_seconds: nothing }
+  } else {
+    Run { ..run, failure_seconds: run.response_seconds, response_seconds: nothing }
+  })
+
+  expect "{examine(timed_apart)}" == "{examine(plain)}"
+}
