@@ -1,12 +1,11 @@
 # Notes
 
 ## Open questions
-1. **Should a hang count as a collapse?** A run that finished no requests is excluded as a `clients_mismatch`. So if throughput rises to 32 clients and the service hangs at 64, the report can say "Peak: none". A run in which everything failed is lost the same way if its successes' mean time is NaN. Both could count as a useful throughput of zero, but then a broken load generator would look like a collapse.
-2. **May the peak be put below a load at which throughput was still rising?** With 800, 1000, 300 and 100/s at 100, 200, 400 and 800 clients, it's extrapolated to 72 clients. A sharper rise and fall gets no curve, and the advice to add lighter loads. The first could be a measured peak, at 200.
-3. **Is a resource the limit if throughput later passes its ceiling?** An SSD that reads 92% busy at one client is named as allowing 109/s, even though 1900/s was measured at 32 clients. The report could warn of that, or go on to the next resource that saturates.
-4. **Should a tie between pauses go to the one that more runs really had?** Slow runs fit almost any pause. So one stray run with no pause can tie with four that paused for a second, win as the shortest, and exclude the light one of the four.
-5. **Should requests in progress be checked against the client count?** 110 in progress with 100 clients is used if throughput × response time is about 105, since each is within 5% of that.
-6. **Does the very edge of a rule matter?** A difference of just the tolerance can go either way: one client with a 10 ms response is used at 95/s, and excluded at 105/s. Printing can also round onto an edge, so an unsaturated 89.96% prints as 90%, and a peak extrapolated to 32.02 clients prints as 32.
+1. **May the peak be put below a load at which throughput was still rising?** With 800, 1000, 300 and 100/s at 100, 200, 400 and 800 clients, it's extrapolated to 72 clients. A sharper rise and fall gets no curve, and the advice to add lighter loads. The first could be a measured peak, at 200.
+2. **Is a resource the limit if throughput later passes its ceiling?** An SSD that reads 92% busy at one client is named as allowing 109/s, even though 1900/s was measured at 32 clients. The report could warn of that, or go on to the next resource that saturates.
+3. **Should a tie between pauses go to the one that more runs really had?** Slow runs fit almost any pause. So one stray run with no pause can tie with four that paused for a second, win as the shortest, and exclude the light one of the four.
+4. **Should requests in progress be checked against the client count?** 110 in progress with 100 clients is used if throughput × response time is about 105, since each is within 5% of that.
+5. **Does the very edge of a rule matter?** A difference of just the tolerance can go either way: one client with a 10 ms response is used at 95/s, and excluded at 105/s. Printing can also round onto an edge, so an unsaturated 89.96% prints as 90%, and a peak extrapolated to 32.02 clients prints as 32.
 
 ## Rules that must always hold
 1. None of my runs goes missing. Each is either used, or excluded with a named inconsistency.
@@ -16,6 +15,7 @@
 5. No curve is fitted from fewer than three distinct loads, however often each was repeated.
 6. I'm told that a resource is the limit only if it was measured to be saturated.
 7. Once useful throughput was measured to fall and stay down, I'm never told that the peak is at or beyond that load, or that there's none.
+8. A load at which nothing finished counts as zero useful throughput, unless its other numbers exclude it by name.
 
 ## Other rules
 - The curve is the Universal Scalability Law, whose three parameters are one client's throughput, contention and coordination.
@@ -23,6 +23,8 @@
 - Numbers have to agree within 5%, unless the caller chooses otherwise.
 - Runs that differ from the prevailing pause are excluded, since their client counts would be a different kind of load. An option allows them.
 - A run in which every request failed is used if its numbers agree, with a useful throughput of zero, since leaving it out would hide a collapse.
+- A hang is a run that finished no requests. It counts wherever one in which everything failed does. Its own pause still has to be a sound number, and can be the one that prevails.
+- A hang has the doubt that a demand exceeds the response time if more of a resource's cores, disks or connections were busy than it had clients.
 - The prevailing pause is one of the consistent runs' own: the one that the most of them fit, and the shortest in a tie. A run fits a pause that's off by no more than the tolerance times the interval between a client's requests.
 - Repeats of a load are averaged before anything is concluded, so a resource is saturated only if its mean utilization at a load is.
 - Among equally busy resources, the one that's named is at the lighter load, and then first by name.

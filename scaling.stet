@@ -241,6 +241,14 @@ pub fn examine(runs: [Run], options: Options = Options {}) -> Report {
     loads.demands_were_measured(level, used)
   }
 
+  prove every level in levels {
+    if used.all(run => run.clients != level.clients or run.requests_per_second == 0.0) {
+      level.useful_throughput == 0.0
+    }
+  } by {
+    loads.hangs_deliver_nothing(level, used)
+  }
+
   // A utilization that was rounded down still reaches a threshold such as 5/6.
   bottleneck = limits.find(levels, (1.0 - rounding.margin) * options.saturation)
 
@@ -264,6 +272,14 @@ pub fn examine(runs: [Run], options: Options = Options {}) -> Report {
       and (findings[i].verdict is :used(_))
         == (can_be_true(run, options.tolerance)
           and is_comparable(run, pause_seconds, options.tolerance))
+  }
+
+  prove every run in runs {
+    if is_sound_hang(run, options.tolerance) {
+      can_be_true(run, options.tolerance) and is_comparable(run, pause_seconds, options.tolerance)
+    }
+  } by {
+    hang_is_usable(run, pause_seconds, options.tolerance)
   }
 
   prove every run in used {
@@ -323,4 +339,13 @@ spec fn is_fair(
   } else {
     is_true_of(reason, run, tolerance)
   }
+}
+
+proof fn hang_is_usable(run: Run, pause_seconds: F64?, tolerance: Tolerance) {
+  require is_sound_hang(run, tolerance)
+
+  claim can_be_true(run, tolerance) and is_comparable(run, pause_seconds, tolerance)
+
+  prove run.requests_per_second * run.pause_seconds == 0.0
+  prove F64(run.clients) + run.requests_per_second * run.pause_seconds == F64(run.clients)
 }

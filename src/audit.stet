@@ -62,15 +62,24 @@ fn bad_numbers(run: Run) -> List<Inconsistency> {
   if run.clients < 1 { found.push(:bad_number(:clients)) }
   if is_bad(run.requests_per_second) { found.push(:bad_number(:requests_per_second)) }
   if is_bad(run.failures_per_second) { found.push(:bad_number(:failures_per_second)) }
-  if is_bad(run.response_seconds) { found.push(:bad_number(:response_seconds)) }
+  if is_bad_time(run.response_seconds, run.response_rate()) {
+    found.push(:bad_number(:response_seconds))
+  }
+
   if is_bad(run.pause_seconds) { found.push(:bad_number(:pause_seconds)) }
-  if run.failure_seconds is some(x) and is_bad(x) { found.push(:bad_number(:failure_seconds)) }
+  if run.failure_seconds is some(x) and is_bad_time(x, run.failures_per_second) {
+    found.push(:bad_number(:failure_seconds))
+  }
+
   if run.in_progress is some(x) and is_bad(x) { found.push(:bad_number(:in_progress)) }
   found
 }
 
 // This is written with `not` so that it's true of a NaN.
 fn is_bad(number: F64) -> Bool { not (0.0 <= number <= largest_measurement) }
+
+// Tools write NaN or -1 for the mean time of no requests.
+fn is_bad_time(seconds: F64, per_second: F64) -> Bool { per_second != 0.0 and is_bad(seconds) }
 
 fn broken_identities(run: Run, tolerance: Tolerance) -> List<Inconsistency> {
   var found = List<Inconsistency>()

@@ -1,4 +1,4 @@
-import ./samples { steady, using }
+import ./samples { failing, steady, using }
 
 fn audit(run: Run) -> List<Inconsistency> { inconsistencies(run, 0.05) }
 
@@ -21,8 +21,20 @@ test "a forgotten pause leaves clients unaccounted for" {
     == [:clients_mismatch(Mismatch { reported: 100.0, implied: 25.0 })]
 }
 
-test "a run that finished nothing can't account for its clients" {
-  expect audit(Run { ..paused(), requests_per_second: 0.0 }) is [:clients_mismatch(_)]
+test "if nothing finished, no client is pausing" {
+  hang = Run { ..paused(), requests_per_second: 0.0 }
+  expect audit(Run { ..hang, in_progress: each<F64?>(none, 96.0, 104.0) }) == []
+  expect audit(Run { ..hang, in_progress: 25.0 })
+    == [:in_progress_mismatch(Mismatch { reported: 25.0, implied: 100.0 })]
+}
+
+test "a hang's other numbers are checked like any run's" {
+  hang = Run { ..paused(), requests_per_second: 0.0, response_seconds: F64.nan() }
+  expect audit(Run { ..hang, clients: 0 }) == [:bad_number(:clients)]
+  expect audit(Run { ..hang, pause_seconds: F64.nan() }) == [:bad_number(:pause_seconds)]
+  expect audit(Run { ..hang, in_progress: -1.0 }) == [:bad_number(:in_progress)]
+  expect audit(Run { ..hang, failures_per_second: 1.0 }) == [:more_failures_than_requests]
+  expect audit(using(hang, [("cpu", 85.0)])) is [:over_capacity(_)]
 }
 
 test "work in progress leaves out the clients that are pausing" {
@@ -52,7 +64,8 @@ test "a bad number is named by its field" {
   expect audit(Run { ..paused(), failures_per_second: bad }) == [:bad_number(:failures_per_second)]
   expect audit(Run { ..paused(), response_seconds: bad }) == [:bad_number(:response_seconds)]
   expect audit(Run { ..paused(), pause_seconds: bad }) == [:bad_number(:pause_seconds)]
-  expect audit(Run { ..paused(), failure_seconds: bad }) == [:bad_number(:failure_seconds)]
+  expect audit(Run { ..failing(paused(), 1.0), failure_seconds: bad })
+    == [:bad_number(:failure_seconds)]
   expect audit(Run { ..paused(), in_progress: bad }) == [:bad_number(:in_progress)]
 }
 
@@ -106,6 +119,7 @@ test "too few clients, a different pause and the optional fields have their own 
 
   expect "{Inconsistency.pause_differs(0.5)}"
     == "its pause isn't the prevailing 500 ms, so its load isn't comparable"
-  expect audit(Run { ..paused(), failure_seconds: -1.0, in_progress: -1.0 }).map(found => "{found}")
+  expect audit(Run { ..failing(paused(), 1.0), failure_seconds: -1.0, in_progress: -1.0 })
+      .map(found => "{found}")
     == ["failure_seconds is out of range", "in_progress is out of range"]
 }

@@ -6,6 +6,8 @@ import ./run { Run }
 import ./words
 
 pub type Doubt =
+  // The run counts as a hang, but a broken load generator would look the same.
+  | nothing_finished
   // A request takes more of this resource's time than it lasts. That needs background work, or a
   // request that uses several cores at once.
   | demand_exceeds_response(resource: Text)
@@ -15,6 +17,7 @@ pub type Doubt =
 
 pub fn about(run: Run, curve: Curve?, tolerance: Tolerance) -> List<Doubt> {
   var found = List<Doubt>()
+  if run.is_hang() { found.push(:nothing_finished) }
   for usage in run.resources {
     if usage.busy() > (1.0 + tolerance) * run.implied_in_progress() {
       found.push(:demand_exceeds_response(usage.resource))
@@ -33,6 +36,7 @@ pub fn about(run: Run, curve: Curve?, tolerance: Tolerance) -> List<Doubt> {
 Doubt is Shown {
   fn text(self) -> Text {
     match self {
+      :nothing_finished => "nothing finished; check that the load generator ran"
       :demand_exceeds_response(resource) => "the demand on {words.name(resource)} is longer than the response time; look for background work"
       :off_curve(predicted) =>
         "its useful throughput is off the curve's {words.number(predicted)}/s"

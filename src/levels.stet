@@ -1,6 +1,6 @@
 // Gathers the runs at each load, and derives what a request demands of each resource there.
 //
-// These functions expect runs that have passed the audit, so no throughput is zero.
+// These functions expect runs that have passed the audit.
 
 part proofs/levels
 
@@ -31,7 +31,8 @@ pub data Demand {
   // The mean of the readings, to twelve significant digits.
   utilization: F64,
   // The busy time that a request takes, summed over the resource's cores, disks or connections.
-  seconds_per_request: F64,
+  // It's none if nothing finished.
+  seconds_per_request: F64?,
   // The same, with the work of failed requests charged to those that succeeded, if any did.
   seconds_per_success: F64?,
   // The useful throughput at which this demand would fill the resource. It's none for an idle one.
@@ -204,7 +205,7 @@ fn Totals.demand(self, resource: Str) -> Demand {
   Demand {
     resource,
     utilization: rounded(utilization),
-    seconds_per_request: @busy / @requests,
+    seconds_per_request: quotient(@busy, @requests),
     seconds_per_success: quotient(@busy, @successes),
     // A reading just over 100% mustn't put the ceiling below what was delivered.
     ceiling: quotient(@successes / F64(@run_count), min(utilization, 1.0)).map(rounded),

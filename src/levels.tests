@@ -1,5 +1,5 @@
 import ./run { Usage }
-import ./samples { failing, steady, using }
+import ./samples { failing, hung, steady, using }
 
 fn demands(runs: [Run]) -> List<Demand> { levels_of(runs)[0].demands }
 
@@ -53,4 +53,14 @@ test "a full resource's ceiling isn't below the rounded throughput" {
 test "there's no demand per success when nothing succeeds" {
   found = demands([using(failing(steady(8, 100.0), 100.0), [("cpu", 0.5)])])[0]
   expect found.seconds_per_request == 0.005 and found.seconds_per_success is none
+}
+
+test "a hang is averaged with its load's other repeats" {
+  level = levels_of([
+    using(hung(8), [("cpu", 0.25), ("pool", 1.0)]),
+    using(steady(8, 100.0), [("cpu", 0.75)]),
+  ])[0]
+
+  expect level.useful_throughput == 50.0
+  expect level.demands.map(demand => demand.seconds_per_request) == [0.01, none]
 }

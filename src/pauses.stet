@@ -17,14 +17,20 @@ pub fn prevailing(runs: [Run], tolerance: Tolerance) -> F64? {
   claim if result is some(pause) { is_prevailing(pause, runs, tolerance) }
   claim if result is some(pause) { runs.any(run => fits_pause(run, pause, tolerance)) }
 
-  prove every run in runs { fits_pause(run, run.pause_seconds, tolerance) } by {
+  prove every run in runs {
+    fits_pause(run, run.pause_seconds, tolerance)
+      and shortest_fitting(run, tolerance) <= run.pause_seconds <= longest_fitting(run, tolerance)
+  } by {
     fits_its_own_pause(run, tolerance)
   }
+
+  prove every run in runs { 0.0 <= run.pause_seconds <= 1e18 }
 
   shortest = runs.map(run => shortest_fitting(run, tolerance)).sorted()
   longest = runs.map(run => longest_fitting(run, tolerance)).sorted()
   candidates = runs.map(run => run.pause_seconds).sorted()
 
+  prove every pause in candidates { pause >= 0.0 }
   prove is_ascending(shortest) and is_ascending(longest)
   prove every pause in candidates {
     count_ranges(pause, shortest, longest) == votes_for(pause, runs, tolerance)
@@ -39,7 +45,6 @@ pub fn prevailing(runs: [Run], tolerance: Tolerance) -> F64? {
   chosen = try candidates.max_by(pause => count_ranges(pause, shortest, longest))
 
   spec most = votes_for(chosen, runs, tolerance)
-  prove every pause in candidates { pause >= 0.0 }
   prove every pause in candidates { votes_for(pause, runs, tolerance) <= most }
   prove every pause in candidates { votes_for(pause, runs, tolerance) < most or chosen <= pause }
   prove every run in runs { candidates.any(pause => identical(pause, run.pause_seconds)) }
@@ -59,7 +64,7 @@ fn count_ranges(pause: F64, starts: [F64], ends: [F64]) -> Int {
 pub fn fits(run: Run, pause: F64, tolerance: Tolerance) -> Bool {
   claim result == fits_pause(run, pause, tolerance)
 
-  shortest_fitting(run, tolerance) <= pause <= longest_fitting(run, tolerance)
+  run.is_hang() or shortest_fitting(run, tolerance) <= pause <= longest_fitting(run, tolerance)
 }
 
 fn shortest_fitting(run: Run, tolerance: Tolerance) -> F64 {
@@ -71,7 +76,8 @@ fn longest_fitting(run: Run, tolerance: Tolerance) -> F64 {
 }
 
 // A difference matters in proportion to the time between a client's requests, and not to the pause
-// itself, which may be zero.
+// itself, which may be zero. In a hang that time has no end, though dividing by -0 would negate it.
 fn slack(run: Run, tolerance: Tolerance) -> F64 {
+  if run.is_hang() { return F64.infinity() }
   tolerance * F64(run.clients) / run.requests_per_second
 }

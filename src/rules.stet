@@ -283,12 +283,13 @@ pub spec fn are_demands_of(demands: [Demand], repeats: [Run]) -> Bool {
 pub spec fn is_demand_of(demand: Demand, runs: [Run]) -> Bool {
   utilization = runs.sum(run => utilization_in(run, demand.resource)) / F64(runs.size)
   busy = runs.sum(run => busy_in(run, demand.resource))
+  requests = runs.sum(run => run.requests_per_second)
   successes = runs.sum(run => run.requests_per_second - run.failures_per_second)
   ceiling = mean_successes(runs) / min(utilization, 1.0)
 
   runs.size > 0
     and is_rounded_from(demand.utilization, utilization)
-    and identical(demand.seconds_per_request, busy / runs.sum(run => run.requests_per_second))
+    and identical(demand.seconds_per_request, if_finite(busy / requests))
     and identical(demand.seconds_per_success, if_finite(busy / successes))
     and (if demand.ceiling is some(short) {
       ceiling.is_finite() and is_rounded_from(short, ceiling)

@@ -11,6 +11,7 @@ pub data Run {
   // This has no default, so that failures can't pass as successes by being forgotten.
   failures_per_second: F64,
   // The mean, and not a percentile. It's over all requests, unless failure_seconds is given.
+  // Either time is ignored if it covers no requests.
   response_seconds: F64,
   // The mean time from an answer to the same client's next request.
   pause_seconds: F64,
@@ -36,11 +37,26 @@ pub fn Usage.busy(self) -> F64 { @utilization * @capacity }
 // The requests that succeeded, per second.
 pub fn Run.useful_throughput(self) -> F64 { @requests_per_second - @failures_per_second }
 
+// Says whether no request finished, not even as a failure.
+internal fn Run.is_hang(self) -> Bool { @requests_per_second == 0.0 }
+
+// The requests that response_seconds covers, per second.
+internal fn Run.response_rate(self) -> F64 {
+  if @failure_seconds is none { @requests_per_second } else { @useful_throughput() }
+}
+
 // The mean number of unanswered requests by Little's law, which is rate multiplied by time.
-// Failures count here, since a client waits for those too.
+// Failures count here, since a client waits for those too. In a hang, every client is waiting.
 pub fn Run.implied_in_progress(self) -> F64 {
-  failure_seconds = @failure_seconds else return @requests_per_second * @response_seconds
-  @useful_throughput() * @response_seconds + @failures_per_second * failure_seconds
+  if @is_hang() { return F64(@clients) }
+  responding = waiting(@response_rate(), @response_seconds)
+  failure_seconds = @failure_seconds else return responding
+  responding + waiting(@failures_per_second, failure_seconds)
+}
+
+// A tool may write NaN for the mean time of no requests, and zero times that isn't zero.
+fn waiting(per_second: F64, seconds: F64) -> F64 {
+  if per_second == 0.0 { 0.0 } else { per_second * seconds }
 }
 
 // The number of clients by the same law, since each one is either waiting or pausing.

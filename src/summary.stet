@@ -42,13 +42,9 @@ fn tables(levels: [Level]) -> List<Text> {
     if level.demands.is_empty() { rows.push(load) }
     for index, demand in level.demands {
       var row: List<Text> = if index == 0 { load } else { ["", "", ""] }
+      per_request = demand.seconds_per_request.map(seconds) else "-"
       per_success = demand.seconds_per_success.map(seconds) else "-"
-      row.append([
-        demand.resource,
-        percent(demand.utilization),
-        seconds(demand.seconds_per_request),
-        per_success,
-      ])
+      row.append([demand.resource, percent(demand.utilization), per_request, per_success])
       rows.push(row)
     }
   }

@@ -32,6 +32,8 @@ test "a pool that's full in a hang is the limit, and has no demand" {
   expect_doubts_of_a_hang(report)
   expect report.bottleneck is :saturated(limit, [])
     and (limit.demand.resource, limit.clients, limit.demand.ceiling) == ("pool", 64, 0.0)
+  expect report.levels[4].demands.map(pool => (pool.seconds_per_request, pool.seconds_per_success))
+    == [(none, none)]
   expect "{report}".lines().has("     64     1         0  pool      100%            -            -")
 }
 

@@ -40,12 +40,13 @@ test "a queueing network's demands and bottleneck are found" (times: [Millisecon
   expect report.findings.all(finding => finding.verdict is :used(_))
   for level in report.levels {
     for i, demand in demands {
-      expect level.demands[i].seconds_per_request.is_near(demand, 1e-12)
+      expect level.demands[i].seconds_per_request is some(found) and found.is_near(demand, 1e-12)
     }
   }
 
   expect report.bottleneck is :saturated(busiest, _)
-    and busiest.demand.seconds_per_request.is_near(longest, 1e-12)
+    and busiest.demand.seconds_per_request is some(seconds)
+    and seconds.is_near(longest, 1e-12)
     and busiest.demand.ceiling is some(ceiling)
     and ceiling.is_near(1.0 / longest, 1e-6)
 
@@ -56,7 +57,7 @@ test "a queueing network's demands and bottleneck are found" (times: [Millisecon
 
 // These describe runs that are mostly consistent, and that often share a load.
 type Doublings = Int where 0 <= it <= 5
-type Flaw = sound | all_failed | slow | overfull | not_a_number | other_pause
+type Flaw = sound | all_failed | hang | slow | overfull | not_a_number | other_pause
 data Sketch { doublings: Doublings, speed: u8, failed: u8, busy: u8, flaw: Flaw }
 
 fn Sketch.run(self) -> Run {
@@ -66,9 +67,10 @@ fn Sketch.run(self) -> Run {
   pause_seconds = if @flaw is :other_pause { cycle / 2.0 } else { 0.0 }
   Run {
     clients,
-    requests_per_second: rate,
+    requests_per_second: if @flaw is :hang { 0.0 } else { rate },
     failures_per_second: match @flaw {
       :all_failed => rate
+      :hang => 0.0
       :not_a_number => F64.nan()
       else => rate * F64(@failed) / 256.0
     },
@@ -126,8 +128,13 @@ test "a used run has just the doubts that are true of it" (sketches: List<Sketch
     :used(doubts) = finding.verdict else continue
     run = finding.run
     var expected = List<Doubt>()
-    demand = 8.0 * run.resources[0].utilization / run.requests_per_second
-    if demand > (1.0 + tolerance) * run.response_seconds {
+    busy = 8.0 * run.resources[0].utilization
+    if run.requests_per_second == 0.0 {
+      expected.push(:nothing_finished)
+      if busy > (1.0 + tolerance) * F64(run.clients) {
+        expected.push(:demand_exceeds_response("cpu"))
+      }
+    } else if busy / run.requests_per_second > (1.0 + tolerance) * run.response_seconds {
       expected.push(:demand_exceeds_response("cpu"))
     }
 

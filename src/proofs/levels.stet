@@ -104,3 +104,26 @@ proof fn utilization_is_not_negative(runs: [Run], resource: Text) {
 
   if runs.size > 0 { utilization_is_not_negative(runs[..runs.size - 1], resource) }
 }
+
+// A level has no useful throughput if nothing finished in any of its runs.
+pub proof fn hangs_deliver_nothing(level: Level, runs: [Run]) {
+  spec repeats = runs.filter(run => run.clients == level.clients)
+
+  require runs.all(has_possible_failures), runs.any(run => run.clients == level.clients)
+  require is_rounded_from(level.useful_throughput, mean_successes(repeats))
+  require runs.all(run => run.clients != level.clients or run.requests_per_second == 0.0)
+
+  claim level.useful_throughput == 0.0
+
+  hangs_have_no_successes(repeats)
+  prove repeats.size > 0
+  prove mean_successes(repeats) == 0.0
+}
+
+proof fn hangs_have_no_successes(runs: [Run]) {
+  require runs.all(run => run.requests_per_second == 0.0 and run.failures_per_second == 0.0)
+
+  claim runs.sum(run => run.requests_per_second - run.failures_per_second) == 0.0
+
+  if runs.size > 0 { hangs_have_no_successes(runs[..runs.size - 1]) }
+}

@@ -6,10 +6,8 @@ proof fn fits_its_own_pause(run: Run, tolerance: Tolerance) {
   require traffic_can_be_true(run, tolerance)
 
   claim fits_pause(run, run.pause_seconds, tolerance)
+  claim shortest_fitting(run, tolerance) <= run.pause_seconds <= longest_fitting(run, tolerance)
 
-  // A run that finished nothing would imply no clients, and no tolerance allows for that.
-  prove tolerance * F64(run.clients) < F64(run.clients)
-  prove run.requests_per_second > 0.0
   prove slack(run, tolerance) >= 0.0
 }
 
@@ -21,6 +19,7 @@ spec fn is_ascending(xs: [F64]) -> Bool {
 
 proof fn votes_are_begun_less_ended(runs: [Run], pause: F64, tolerance: Tolerance) {
   require runs.all(run => fits_pause(run, run.pause_seconds, tolerance))
+  require runs.all(run => 0.0 <= run.pause_seconds <= 1e18), pause >= 0.0
 
   claim votes_for(pause, runs, tolerance)
     == runs.count(run => shortest_fitting(run, tolerance) <= pause)
