@@ -134,3 +134,23 @@ test "a printed peak is close to the curve's, and before the fall" (gap: u8) {
   printed = rest?.cut_text(". ").0.to_float() else panic("the peak has a load")
   expect printed < F64(fall) and printed.is_near(top, 0.01 * top)
 }
+
+fn sharp(lightest: F64) -> List<Run> {
+  [steady(100, lightest), steady(200, 1000.0), steady(400, 300.0), steady(800, 100.0)]
+}
+
+test "the peak isn't put where throughput was still rising" {
+  expect peak_line(examine(sharp(800.0)))
+    == "Peak (measured): 1000/s at 200 clients. Throughput had fallen by 400 clients, and the curve doesn't follow that."
+}
+
+test "with no rise, the peak may be below the lightest load" {
+  expect examine(sharp(960.0)).fit is :fitted(_, :extrapolated(point))
+    and point.clients.is_near(55.2, 0.05)
+}
+
+test "a load at which everything failed counts toward the rise" {
+  expect examine(sharp(960.0) + [collapsed(55, 0.0)]).fit is :fitted(_, :extrapolated(_))
+  expect examine(sharp(960.0) + [collapsed(56, 0.0)]).fit
+    is :fitted(_, :measured(Measured { clients: 200, fall: 400, .. }))
+}
