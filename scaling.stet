@@ -17,7 +17,7 @@ import ./src/rules {
   can_be_true, fits_pause, is_prevailing, is_bottleneck_of, was_measured, has_sound_utilizations,
   has_demands_of, has_neighbor_reaching, is_peak_of, is_before, is_best, is_fall,
   is_from_best_to_heaviest, stays_down, is_true_of, is_within, is_rounded_from, mean_successes,
-  is_sound_hang,
+  is_sound_hang, is_still_low, is_after,
 }
 import ./src/run as input
 import ./src/summary
@@ -191,6 +191,15 @@ pub fn examine(runs: [Run], options: Options = Options {}) -> Report {
   claim if result.fit is :fitted(_, peak) {
     every level in result.levels {
       if is_fall(level.clients, result.levels, options.tolerance) { is_before(peak, level.clients) }
+    }
+  }
+
+  // It's also above every load at which throughput had yet to come near its best.
+  claim if result.fit is :fitted(_, peak) and result.decline is not none {
+    every level in result.levels {
+      if is_still_low(level.clients, result.levels, options.tolerance) {
+        is_after(peak, level.clients)
+      }
     }
   }
 

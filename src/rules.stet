@@ -174,6 +174,18 @@ pub spec fn is_fall(load: Int, levels: [Level], tolerance: F64) -> Bool {
     }
 }
 
+// Says whether this load and every lighter one fall short of the best by more than the tolerance.
+// The rise is the heaviest such load.
+pub spec fn is_still_low(load: Int, levels: [Level], tolerance: F64) -> Bool {
+  any best in levels {
+    is_highest(best.useful_throughput, levels) and every level in levels {
+      if level.clients <= load {
+        level.useful_throughput < (1.0 - tolerance) * best.useful_throughput
+      }
+    }
+  }
+}
+
 // The best level has the most useful throughput, and is the lightest in a tie.
 pub spec fn is_best_level(best: Level, levels: [Level]) -> Bool {
   levels.any(level => identical(level, best))
@@ -214,6 +226,15 @@ pub spec fn is_before(peak: Peak, load: Int) -> Bool {
   match peak {
     :confirmed(at) | :unconfirmed(at) | :extrapolated(at) => at.clients < F64(load)
     :measured(best) => best.clients < load
+    :absent => false
+  }
+}
+
+// Says whether there's a peak, and it's at a heavier load than this.
+pub spec fn is_after(peak: Peak, load: Int) -> Bool {
+  match peak {
+    :confirmed(at) | :unconfirmed(at) | :extrapolated(at) => at.clients > F64(load)
+    :measured(best) => best.clients > load
     :absent => false
   }
 }

@@ -97,7 +97,19 @@ fn fall_of(runs: [Run], tolerance: F64) -> Int? {
     )
 }
 
-test "a peak is measured exactly when the curve has none before the fall" (
+// The heaviest load such that it and every lighter one fall short of the best.
+fn rise_of(runs: [Run], tolerance: F64) -> Int? {
+  best = try runs.map(run => run.useful_throughput()).max()
+  runs
+    .map(run => run.clients)
+    .last_where(
+      load => runs.all(
+        run => run.clients > load or run.useful_throughput() < (1.0 - tolerance) * best
+      )
+    )
+}
+
+test "a peak is measured exactly when the curve has none between the rise and the fall" (
   successes: [Hundreds; 6],
 ) {
   runs = doubling(successes)
@@ -107,7 +119,9 @@ test "a peak is measured exactly when the curve has none before the fall" (
     and (report.fall is none) == (report.decline is none)
   :fitted(curve, peak) = report.fit else return
   top = max(((1.0 - curve.contention) / curve.coordination).sqrt(), 1.0)
-  if fall_of(runs, tolerance) is some(fall) and (curve.coordination == 0.0 or top >= F64(fall)) {
+  is_too_early = rise_of(runs, tolerance) is some(rise) and top <= F64(rise)
+  if fall_of(runs, tolerance) is some(fall)
+      and (curve.coordination == 0.0 or is_too_early or top >= F64(fall)) {
     best = report.decline?.best else panic("a fall is a decline")
     expect peak == :measured(Measured {
       clients: best.clients,
