@@ -17,7 +17,7 @@ import ./src/rules {
   can_be_true, fits_pause, is_prevailing, is_bottleneck_of, was_measured, has_sound_utilizations,
   has_demands_of, has_neighbor_reaching, is_peak_of, is_before, is_best, is_fall,
   is_from_best_to_heaviest, stays_down, is_true_of, is_within, is_rounded_from, mean_successes,
-  is_sound_hang, is_still_low, is_after,
+  is_sound_hang, is_still_low, is_after, rise_of,
 }
 import ./src/run as input
 import ./src/summary
@@ -207,8 +207,11 @@ pub fn examine(runs: [Run], options: Options = Options {}) -> Report {
     is_best(best, result.levels) and is_fall(best.fall, result.levels, options.tolerance)
   }
 
-  // The curve's own peak is never denied, and is replaced only if the fall rules it out.
-  claim if result.fit is :fitted(curve, peak) { is_peak_of(peak, curve, result.fall) }
+  // The curve's own peak is never denied, and is replaced only if the rise or the fall rules it
+  // out.
+  claim if result.fit is :fitted(curve, peak) {
+    is_peak_of(peak, curve, rise_of(result.levels, options.tolerance), result.fall)
+  }
 
   // It's confirmed exactly when throughput was measured to be high beside it, and to fall.
   claim if result.fit is :fitted(_, :confirmed(at) | :unconfirmed(at)) {
@@ -267,7 +270,8 @@ pub fn examine(runs: [Run], options: Options = Options {}) -> Report {
     identical(found.best.useful_throughput, best.useful_throughput)
   }
 
-  fit = fit_of(levels, measured, options.tolerance)
+  rise = peaks.rise(levels, options.tolerance)
+  fit = fit_of(levels, rise, measured, options.tolerance)
 
   curve: Curve? = if fit is :fitted(fitted, _) { fitted } else { none }
   findings = runs.map(run => {
@@ -325,11 +329,11 @@ fn reasons_to_exclude(run: Run, pause_seconds: F64?, tolerance: Tolerance) -> Li
   found
 }
 
-fn fit_of(levels: [Level], measured: Measured?, tolerance: Tolerance) -> Fit {
+fn fit_of(levels: [Level], rise: Int?, measured: Measured?, tolerance: Tolerance) -> Fit {
   productive = levels.filter(level => level.has_successes())
   if productive.size < law.parameter_count { return :too_few_loads(productive.size) }
   curve = law.fit(productive) else return :too_steep
-  :fitted(curve, peaks.of(curve, productive, measured, tolerance))
+  :fitted(curve, peaks.of(curve, productive, rise, measured, tolerance))
 }
 
 spec fn is_comparable(run: Run, pause_seconds: F64?, tolerance: Tolerance) -> Bool {

@@ -5,7 +5,7 @@ import ./curve { Curve, Load }
 import ./levels { Level }
 import ./rules {
   are_well_formed, has_neighbor_reaching, is_peak_of, is_before, is_best, is_best_level, is_fall,
-  is_from_best_to_heaviest, is_within, stays_down,
+  is_from_best_to_heaviest, is_within, stays_down, is_after, is_still_low, is_highest, rise_of,
 }
 
 pub data Point { clients: Load, useful_throughput: F64 }
@@ -25,7 +25,7 @@ pub type Peak =
   | extrapolated(Point)
   // No cost of coordination was found, so the curve never falls.
   | absent
-  // Throughput fell and stayed down, but the curve has no peak before the fall.
+  // Throughput fell and stayed down, but the curve has no peak between the rise and the fall.
   | measured(Measured)
 
 // A fall in useful throughput that was measured, and so depends on no curve.
@@ -93,9 +93,46 @@ pub fn as_measured(levels: [Level], tolerance: Tolerance) -> Measured? {
   Measured { clients: best.clients, useful_throughput: best.useful_throughput, fall: fall.clients }
 }
 
-// Labels the peak of a curve that was fitted to these levels, or returns the measured one if the
-// curve has none before the fall.
-pub fn of(curve: Curve, fitted: [Level], measured: Measured?, tolerance: Tolerance) -> Peak {
+// Returns the rise: the heaviest load up to which useful throughput was always short of the best.
+// Like the fall, it needs all the levels, from the lightest to the heaviest.
+pub fn rise(levels: [Level], tolerance: Tolerance) -> Int? {
+  proved require are_well_formed(levels)
+
+  claim result == rise_of(levels, tolerance)
+  claim every level in levels {
+    is_still_low(level.clients, levels, tolerance)
+      == (result is some(load) and level.clients <= load)
+  }
+
+  claim if result is some(load) {
+    every level in levels {
+      if is_highest(level.useful_throughput, levels) { load < level.clients }
+    }
+  }
+
+  best = try levels.max_by(level => level.useful_throughput)
+  prove is_best_level(best, levels)
+  prove best.useful_throughput >= 0.0
+  prove not falls_short(best, best.useful_throughput, tolerance)
+
+  first_high =
+    try levels.find_where(level => not falls_short(level, best.useful_throughput, tolerance))
+  prove every i, level in levels {
+    is_still_low(level.clients, levels, tolerance) == (i < first_high)
+  }
+
+  levels.get(first_high - 1)?.clients
+}
+
+// Labels the peak of a curve that was fitted to these levels. If there's a fall, and the curve has
+// no peak between the rise and it, this returns the measured one.
+pub fn of(
+  curve: Curve,
+  fitted: [Level],
+  rise: Int?,
+  measured: Measured?,
+  tolerance: Tolerance,
+) -> Peak {
   claim match result {
     :confirmed(at) | :unconfirmed(at) => is_within(at.clients, fitted)
     :extrapolated(at) => not is_within(at.clients, fitted)
@@ -104,7 +141,13 @@ pub fn of(curve: Curve, fitted: [Level], measured: Measured?, tolerance: Toleran
   }
 
   claim if measured is some(best) and best.clients < best.fall { is_before(result, best.fall) }
-  claim is_peak_of(result, curve, measured?.fall)
+  claim if measured is some(best) and rise is some(low) and low < best.clients {
+    every load: Int {
+      if load <= low { is_after(result, load) }
+    }
+  }
+
+  claim is_peak_of(result, curve, rise, measured?.fall)
   claim if result is :confirmed(at) | :unconfirmed(at) {
     (result is :confirmed(_))
       == (measured is some(best)
@@ -112,7 +155,7 @@ pub fn of(curve: Curve, fitted: [Level], measured: Measured?, tolerance: Toleran
   }
 
   top = highest_point(curve)
-  if measured is some(best) and not (top is some(at) and at.clients < F64(best.fall)) {
+  if measured is some(best) and not (top is some(at) and is_between(at.clients, rise, best.fall)) {
     return :measured(best)
   }
 
@@ -127,6 +170,11 @@ pub fn of(curve: Curve, fitted: [Level], measured: Measured?, tolerance: Toleran
   }
 
   :confirmed(point)
+}
+
+fn is_between(load: Load, rise: Int?, fall: Int) -> Bool {
+  if rise is some(low) and load <= F64(low) { return false }
+  load < F64(fall)
 }
 
 fn highest_point(curve: Curve) -> Point? {

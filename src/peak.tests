@@ -6,7 +6,7 @@ fn measured(points: [(Int, F64)]) -> List<Level> {
 }
 
 fn label(curve: Curve, levels: [Level]) -> Peak {
-  of(curve, levels, as_measured(levels, 0.05), 0.05)
+  of(curve, levels, rise(levels, 0.05), as_measured(levels, 0.05), 0.05)
 }
 
 // This peaks at exactly 16 clients.
@@ -27,7 +27,7 @@ test "a peak with no measured fall after it is unconfirmed" {
 }
 
 test "a peak that's far from the best measurements is unconfirmed" {
-  expect label(humped, measured([(8, 500.0), (20, 600.0), (64, 900.0), (128, 100.0)]))
+  expect label(humped, measured([(4, 880.0), (8, 500.0), (20, 600.0), (64, 900.0), (128, 100.0)]))
     is :unconfirmed(_)
 }
 
@@ -35,6 +35,24 @@ test "a peak that's exactly at the fall gives way to the measured one" {
   expect label(humped, measured([(1, 100.0), (8, 600.0), (16, 300.0)]))
     == :measured(Measured { clients: 8, useful_throughput: 600.0, fall: 16 })
   expect label(humped, measured([(1, 100.0), (8, 600.0), (17, 300.0)])) is :confirmed(_)
+}
+
+test "so does one that's exactly at the rise" {
+  expect label(humped, measured([(1, 100.0), (16, 500.0), (20, 600.0), (64, 300.0)]))
+    == :measured(Measured { clients: 20, useful_throughput: 600.0, fall: 64 })
+  expect label(humped, measured([(1, 100.0), (15, 500.0), (20, 600.0), (64, 300.0)]))
+    is :confirmed(_)
+}
+
+test "with no decline, a peak below the rise stands" {
+  expect label(humped, measured([(8, 500.0), (20, 600.0), (64, 900.0)])) is :unconfirmed(_)
+}
+
+test "the rise ends at the first load that's within the tolerance of the best" {
+  expect rise([], 0.05) is none
+  expect rise(measured([(1, 95.1), (2, 50.0), (3, 100.0)]), 0.05) is none
+  expect rise(measured([(1, 94.9), (2, 50.0), (3, 100.0)]), 0.05) == 2
+  expect rise(measured([(1, 10.0), (2, 96.0), (3, 50.0), (4, 100.0)]), 0.05) == 1
 }
 
 test "the peak is the top of the curve" {

@@ -175,7 +175,6 @@ pub spec fn is_fall(load: Int, levels: [Level], tolerance: F64) -> Bool {
 }
 
 // Says whether this load and every lighter one fall short of the best by more than the tolerance.
-// The rise is the heaviest such load.
 pub spec fn is_still_low(load: Int, levels: [Level], tolerance: F64) -> Bool {
   any best in levels {
     is_highest(best.useful_throughput, levels) and every level in levels {
@@ -184,6 +183,12 @@ pub spec fn is_still_low(load: Int, levels: [Level], tolerance: F64) -> Bool {
       }
     }
   }
+}
+
+// The rise is the heaviest load that's still low.
+pub spec fn rise_of(levels: [Level], tolerance: F64) -> Int? {
+  opaque
+  levels.last_where(level => is_still_low(level.clients, levels, tolerance))?.clients
 }
 
 // The best level has the most useful throughput, and is the lightest in a tie.
@@ -239,10 +244,12 @@ pub spec fn is_after(peak: Peak, load: Int) -> Bool {
   }
 }
 
-// Says whether a peak is the curve's own, or stands in for one that the fall rules out.
-pub spec fn is_peak_of(peak: Peak, curve: Curve, fall: Int?) -> Bool {
+// Says whether a peak is the curve's own, or stands in for one that the measurements rule out.
+// The rise only counts if there's a fall.
+pub spec fn is_peak_of(peak: Peak, curve: Curve, rise: Int?, fall: Int?) -> Bool {
+  is_above_rise = if rise is some(load) { top_load(curve) > F64(load) } else { true }
   has_own = curve.coordination != 0.0
-    and (if fall is some(load) { top_load(curve) < F64(load) } else { true })
+    and (if fall is some(load) { is_above_rise and top_load(curve) < F64(load) } else { true })
   match peak {
     :confirmed(at) | :unconfirmed(at) | :extrapolated(at) => has_own and is_top(at, curve)
     :absent => not has_own and fall is none
