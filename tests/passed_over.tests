@@ -1,0 +1,80 @@
+// Tries resources that read as saturated, though the service went on to deliver more than they
+// seemed to allow.
+
+import scaling { Run, examine }
+
+import ../src/samples { failing, steady, using }
+
+// The printed report's section on the limiting resource.
+fn section(runs: [Run]) -> Text {
+  "{examine(runs)}".split_text("\n\n").first_where(part => part.starts_with("Limiting resource"))
+    else panic("every report has one")
+}
+
+fn with_ssd(heaviest: F64) -> List<Run> {
+  [
+    using(steady(1, 100.0), [("ssd", 0.92), ("cpu", 0.05)]),
+    using(steady(8, 700.0), [("ssd", 1.0), ("cpu", 0.35)]),
+    using(steady(16, 1300.0), [("ssd", 1.0), ("cpu", 0.65)]),
+    using(steady(32, 1900.0), [("ssd", heaviest), ("cpu", 0.95)]),
+  ]
+}
+
+test "a resource that's passed over at one load can be the limit at a heavier one" {
+  expect section(with_ssd(1.0)) == """
+    Limiting resource: ssd, 100% busy at 32 clients
+      At that demand it allows 1900 useful requests/s.
+      Also saturated: cpu, 95% busy
+      Passed over: ssd, 92% busy at 1 client, since a heavier load delivered more than its 109/s
+    """
+}
+
+test "or it can give way to another" {
+  expect section(with_ssd(0.94)) == """
+    Limiting resource: cpu, 95% busy at 32 clients
+      At that demand it allows 2000 useful requests/s.
+      Also saturated: ssd, 94% busy
+      Passed over: ssd, 92% busy at 1 client, since a heavier load delivered more than its 109/s
+    """
+}
+
+fn with_db(heavier: F64) -> List<Run> {
+  [using(steady(8, 900.0), [("db", 0.9)]), using(steady(16, heavier), [("db", 1.0)])]
+}
+
+test "a ceiling has to be exceeded by more than the tolerance" {
+  expect section(with_db(1040.0)) == """
+    Limiting resource: db, 90% busy at 8 clients
+      At that demand it allows 1000 useful requests/s.
+    """
+  expect section(with_db(1060.0)) == """
+    Limiting resource: db, 100% busy at 16 clients
+      At that demand it allows 1060 useful requests/s.
+      Passed over: db, 90% busy at 8 clients, since a heavier load delivered more than its 1000/s
+    """
+}
+
+test "if no saturated reading is left, the closest is still the busiest of all" {
+  runs = [
+    using(failing(steady(2, 50.0), 50.0), [("cpu", 0.99)]),
+    using(steady(8, 700.0), [("cpu", 0.2)]),
+  ]
+
+  expect section(runs) == """
+    Limiting resource: none of those measured. The closest was cpu, 99% busy at 2 clients
+      Passed over: cpu, 99% busy at 2 clients, since a heavier load delivered more than its 0/s
+    """
+}
+
+test "what a lighter load delivered passes nothing over" {
+  runs = [
+    using(steady(8, 700.0), [("cpu", 0.5)]),
+    using(steady(16, 1230.0), [("cpu", 0.8)]),
+    using(steady(32, 600.0), [("cpu", 0.99)]),
+  ]
+
+  expect section(runs) == """
+    Limiting resource: cpu, 99% busy at 32 clients
+      At that demand it allows 606 useful requests/s.
+    """
+}
