@@ -235,6 +235,14 @@ pub fn examine(runs: [Run], options: Options = Options {}) -> Report {
     busiest.demand.utilization >= threshold and others.all(other => other.utilization >= threshold)
   }
 
+  // The limiting resource never allows less than a heavier load delivered, beyond the tolerance.
+  claim if result.bottleneck is :saturated(busiest, _) and busiest.demand.ceiling is some(ceiling) {
+    not any level in result.levels {
+      level.clients > busiest.clients
+        and level.useful_throughput > (1.0 + options.tolerance) * ceiling
+    }
+  }
+
   pause_seconds = required_pause(runs, options)
   used = runs.filter(run => reasons_to_exclude(run, pause_seconds, options.tolerance).is_empty())
   prove identical(

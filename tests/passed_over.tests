@@ -1,9 +1,9 @@
 // Tries resources that read as saturated, though the service went on to deliver more than they
 // seemed to allow.
 
-import scaling { Run, examine }
+import scaling { Options, Run, examine }
 
-import ../src/samples { failing, steady, using }
+import ../src/samples { failing, hung, steady, using }
 
 // The printed report's section on the limiting resource.
 fn section(runs: [Run]) -> Text {
@@ -77,4 +77,37 @@ test "what a lighter load delivered passes nothing over" {
     Limiting resource: cpu, 99% busy at 32 clients
       At that demand it allows 606 useful requests/s.
     """
+}
+
+// These few values often tie, and often saturate. A resource may go unmeasured at a load.
+type Hundreds = Int where 0 <= it <= 6
+type Step = Int where 0 <= it <= 3
+data Sample { rate: Hundreds, steps: [Step?; 3] }
+
+const resources: List<Text> = ["ssd", "cpu", "pool"]
+
+fn Sample.percent(self, resource: Str) -> Int? {
+  at = try resources.find_where(name => name == resource)
+  [50, 90, 95, 100][try @steps[at]]
+}
+
+// The load is the sample's position, from 1.
+fn runs_of(samples: [Sample]) -> List<Run> {
+  List.filled_by(samples.size, i => {
+    sample = samples[i]
+    run = if sample.rate == 0 { hung(i + 1) } else { steady(i + 1, 100.0 * F64(sample.rate)) }
+    using(run, resources.filter_map(name => (name, F64(try sample.percent(name)) / 100.0)))
+  })
+}
+
+test "no resource that's named as a limit allows less than was delivered" (samples: [Sample; 5]) {
+  tolerance = each(0.05, 0.3)
+  runs = runs_of(samples)
+  :saturated(busiest, others) = examine(runs, Options { tolerance }).bottleneck else return
+  for demand in [busiest.demand] + others {
+    ceiling = demand.ceiling else panic("a busy resource has a ceiling")
+    for run in runs.filter(run => run.clients > busiest.clients) {
+      expect run.useful_throughput() - ceiling <= tolerance * ceiling
+    }
+  }
 }
