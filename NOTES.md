@@ -1,10 +1,9 @@
 # Notes
 
 ## Open questions
-1. **Is a resource the limit if throughput later passes its ceiling?** An SSD that reads 92% busy at one client is named as allowing 109/s, even though 1900/s was measured at 32 clients. The report could warn of that, or go on to the next resource that saturates.
-2. **Should a tie between pauses go to the one that more runs really had?** Slow runs fit almost any pause. So one stray run with no pause can tie with four that paused for a second, win as the shortest, and exclude the light one of the four.
-3. **Should requests in progress be checked against the client count?** 110 in progress with 100 clients is used if throughput × response time is about 105, since each is within 5% of that.
-4. **Does the very edge of a rule matter?** A difference of just the tolerance can go either way: one client with a 10 ms response is used at 95/s, and excluded at 105/s. Printing can also round onto an edge, so an unsaturated 89.96% prints as 90%, and a peak extrapolated to 32.02 clients prints as 32.
+1. **Should a tie between pauses go to the one that more runs really had?** Slow runs fit almost any pause. So one stray run with no pause can tie with four that paused for a second, win as the shortest, and exclude the light one of the four.
+2. **Should requests in progress be checked against the client count?** 110 in progress with 100 clients is used if throughput × response time is about 105, since each is within 5% of that.
+3. **Does the very edge of a rule matter?** A difference of just the tolerance can go either way: one client with a 10 ms response is used at 95/s, and excluded at 105/s. Printing can also round onto an edge, so an unsaturated 89.96% prints as 90%, and a peak extrapolated to 32.02 clients prints as 32.
 
 ## Rules that must always hold
 1. None of my runs goes missing. Each is either used, or excluded with a named inconsistency.
@@ -16,6 +15,7 @@
 7. Once useful throughput was measured to fall and stay down, I'm never told that the peak is at or beyond that load, or that there's none.
 8. A load at which nothing finished counts as zero useful throughput, unless its other numbers exclude it by name.
 9. When useful throughput was measured to rise and then fall, any peak that I'm told is above the rise and before the fall.
+10. I'm never told that the limiting resource allows less than a heavier load delivered, beyond the tolerance.
 
 ## Other rules
 - The curve is the Universal Scalability Law, whose three parameters are one client's throughput, contention and coordination.
@@ -28,6 +28,7 @@
 - The prevailing pause is one of the consistent runs' own: the one that the most of them fit, and the shortest in a tie. A run fits a pause that's off by no more than the tolerance times the interval between a client's requests.
 - Repeats of a load are averaged before anything is concluded, so a resource is saturated only if its mean utilization at a load is.
 - Among equally busy resources, the one that's named is at the lighter load, and then first by name.
+- A resource is listed as passed over even if that happened at a heavier load than the limit's.
 - Each load has the same weight in the fit, however often it was repeated. A load at which everything failed isn't fitted, and counts toward neither the three loads nor the measured range. It does count toward the rise, the decline and the fall.
 - Contention is from 0 to 1, and coordination is never negative. A peak below the lightest load is extrapolation too, and no peak is put below one client.
 - The best load is the one with the most useful throughput, and the lightest in a tie.

@@ -17,7 +17,7 @@ import ./src/rules {
   can_be_true, fits_pause, is_prevailing, is_bottleneck_of, was_measured, has_sound_utilizations,
   has_demands_of, has_neighbor_reaching, is_peak_of, is_before, is_best, is_fall,
   is_from_best_to_heaviest, stays_down, is_true_of, is_within, is_rounded_from, mean_successes,
-  is_sound_hang, is_still_low, is_after, rise_of,
+  is_sound_hang, is_still_low, is_after, rise_of, are_passed_over,
 }
 import ./src/run as input
 import ./src/summary
@@ -76,6 +76,9 @@ pub data Report {
   decline: Decline?,
   // The lightest load from which it stayed down. There's one whenever there's a decline.
   fall: Int? = none,
+  // The saturated readings that aren't the limit, since a heavier load delivered more than their
+  // ceilings. Each resource has at most one here, its lightest, and they're in order of name.
+  passed_over: List<Reading> = [],
 }
 
 Report is Shown {
@@ -226,7 +229,7 @@ pub fn examine(runs: [Run], options: Options = Options {}) -> Report {
 
   // The bottleneck is read from the levels, so a used run measured it at the load that's given.
   spec threshold = (1.0 - 1e-11) * options.saturation
-  claim is_bottleneck_of(result.bottleneck, result.levels, threshold)
+  claim is_bottleneck_of(result.bottleneck, result.levels, threshold, options.tolerance)
   claim if result.bottleneck is :saturated(busiest, _) | :unsaturated(busiest) {
     was_measured(busiest, usable)
   }
@@ -241,6 +244,12 @@ pub fn examine(runs: [Run], options: Options = Options {}) -> Report {
       level.clients > busiest.clients
         and level.useful_throughput > (1.0 + options.tolerance) * ceiling
     }
+  }
+
+  // Each resource that was passed over is listed once, in order of name, and no other is.
+  claim are_passed_over(result.passed_over, result.levels, threshold, options.tolerance)
+  claim every i in 1..result.passed_over.size {
+    result.passed_over[i - 1].demand.resource < result.passed_over[i].demand.resource
   }
 
   pause_seconds = required_pause(runs, options)
@@ -270,7 +279,9 @@ pub fn examine(runs: [Run], options: Options = Options {}) -> Report {
   }
 
   // A utilization that was rounded down still reaches a threshold such as 5/6.
-  bottleneck = limits.find(levels, (1.0 - rounding.margin) * options.saturation)
+  saturation = (1.0 - rounding.margin) * options.saturation
+  bottleneck = limits.find(levels, saturation, options.tolerance)
+  passed_over = limits.passed_over(levels, saturation, options.tolerance)
 
   decline = peaks.decline(levels, options.tolerance)
   measured = peaks.as_measured(levels, options.tolerance)
@@ -307,7 +318,16 @@ pub fn examine(runs: [Run], options: Options = Options {}) -> Report {
     findings.any(finding => finding.verdict is :used(_) and finding.run.clients == run.clients)
   }
 
-  Report { findings, pause_seconds, levels, bottleneck, fit, decline, fall: measured?.fall }
+  Report {
+    findings,
+    pause_seconds,
+    levels,
+    bottleneck,
+    fit,
+    decline,
+    fall: measured?.fall,
+    passed_over,
+  }
 }
 
 fn required_pause(runs: [Run], options: Options) -> F64? {

@@ -1,8 +1,11 @@
 // Finds the resource that limits throughput.
 
+import ./audit { Tolerance }
 import ./levels { Demand, Level }
 import ./rules {
-  exceeds, has_sound_utilizations, is_bottleneck_of, is_busiest_at, saturates, are_well_formed,
+  exceeds, has_sound_utilizations, is_bottleneck_of, is_busiest_at, are_well_formed,
+  are_busiest_and_rest, are_passed_over, are_all_passed_over, lists_those_of, is_outdone,
+  is_reading_of, limits_at,
 }
 
 // The utilization from which a resource counts as saturated.
@@ -13,31 +16,40 @@ pub data Reading { clients: Int, demand: Demand }
 
 pub type Bottleneck =
   // The resource that saturates first as load rises, and any others that do at the same load.
+  // Readings that were passed over don't count.
   | saturated(busiest: Reading, others: List<Demand>)
-  // Nothing saturated, and this came closest. Either the load was too light, or the limit is
-  // something that wasn't measured, such as a lock.
+  // No saturated reading is left, and this is the busiest of all. Either the load was too light, or
+  // the limit is something that wasn't measured, such as a lock.
   | unsaturated(busiest: Reading)
   | unmeasured
 
-// The levels go from the lightest to the heaviest. The first saturation is the one that counts,
-// because whatever saturates later may only be a symptom, such as a CPU that spins on a full pool.
-pub fn find(levels: [Level], saturation: F64) -> Bottleneck {
+// The levels go from the lightest to the heaviest. The first saturation that isn't passed over is
+// the one that counts, because whatever saturates later may only be a symptom, such as a CPU that
+// spins on a full pool.
+pub fn find(levels: [Level], saturation: F64, tolerance: Tolerance) -> Bottleneck {
   proved require are_well_formed(levels), levels.all(has_sound_utilizations)
 
-  claim is_bottleneck_of(result, levels, saturation)
-  claim (result is :saturated(_, _)) == any level in levels {
-    any demand in level.demands { demand.utilization >= saturation }
+  claim is_bottleneck_of(result, levels, saturation, tolerance)
+  claim (result is :saturated(_, _))
+    == any level in levels { limits_at(level, levels, saturation, tolerance).size > 0 }
+
+  claim if result is :saturated(busiest, _) | :unsaturated(busiest) {
+    is_reading_of(busiest, levels)
   }
 
   claim if result is :saturated(busiest, others) {
     busiest.demand.utilization >= saturation
       and others.all(other => other.utilization >= saturation)
+      and not is_outdone(busiest.demand, busiest.clients, levels, tolerance)
   }
 
+  delivered = most_beyond(levels)
   var closest: Reading? = none
   for at, level in levels {
-    // Nothing lighter saturated, so the first saturation that's found is the lightest.
-    invariant levels[..at].all(lighter => not saturates(lighter, saturation))
+    // Nothing lighter was a limit, so the first one that's found is the lightest.
+    invariant levels[..at].all(
+      lighter => limits_at(lighter, levels, saturation, tolerance).size == 0
+    )
     invariant if closest is some(so_far) {
       levels[..at].any(lighter => is_busiest_at(so_far, lighter))
         and levels[..at].all(lighter => not exceeds(lighter, so_far))
@@ -45,18 +57,113 @@ pub fn find(levels: [Level], saturation: F64) -> Bottleneck {
       levels[..at].all(lighter => lighter.demands.size == 0)
     }
 
-    demand = level.demands.max_by(each => each.utilization) else continue
-    reading = Reading { clients: level.clients, demand }
-    if demand.utilization >= saturation {
-      others = level.demands.filter(
-        other => other.utilization >= saturation and other.resource != demand.resource
-      )
-      return :saturated(reading, others)
+    prove every each in level.demands {
+      allows_less(each, delivered[at], tolerance)
+        == is_outdone(each, level.clients, levels, tolerance)
     }
 
+    limits = level.demands.filter(
+      each => each.utilization >= saturation and not allows_less(each, delivered[at], tolerance)
+    )
+    prove identical(limits, limits_at(level, levels, saturation, tolerance))
+    if limits.max_by(each => each.utilization) is some(limit) {
+      others = limits.filter(other => other.resource != limit.resource)
+      prove are_busiest_and_rest(limit, others, limits)
+      return :saturated(Reading { clients: level.clients, demand: limit }, others)
+    }
+
+    demand = level.demands.max_by(each => each.utilization) else continue
     if closest is some(earlier) and earlier.demand.utilization >= demand.utilization { continue }
-    closest = reading
+    closest = Reading { clients: level.clients, demand }
   }
 
   if closest is some(reading) { :unsaturated(reading) } else { :unmeasured }
+}
+
+// Returns each resource's lightest saturated reading that allows less than a heavier load
+// delivered, in order of name. The levels go from the lightest to the heaviest.
+pub fn passed_over(levels: [Level], saturation: F64, tolerance: Tolerance) -> List<Reading> {
+  proved require are_well_formed(levels)
+
+  claim are_passed_over(result, levels, saturation, tolerance)
+  claim every i in 1..result.size { result[i - 1].demand.resource < result[i].demand.resource }
+
+  delivered = most_beyond(levels)
+  var found = List<Reading>()
+  for at, level in levels {
+    invariant are_all_passed_over(found, levels, saturation, tolerance)
+    invariant levels[..at].all(
+      lighter => lists_those_of(lighter, found, levels, saturation, tolerance)
+    )
+
+    prove every each in level.demands {
+      allows_less(each, delivered[at], tolerance)
+        == is_outdone(each, level.clients, levels, tolerance)
+    }
+
+    passed = level.demands.filter(
+      each => each.utilization >= saturation and allows_less(each, delivered[at], tolerance)
+    )
+    found.append(passed.map(demand => Reading { clients: level.clients, demand }))
+  }
+
+  lightest_of_each(found)
+}
+
+fn lightest_of_each(readings: [Reading]) -> List<Reading> {
+  claim every kept in result { readings.any(reading => identical(reading, kept)) }
+  claim every reading in readings {
+    result.any(
+      kept => kept.demand.resource == reading.demand.resource and kept.clients <= reading.clients
+    )
+  }
+
+  claim every i in 1..result.size { result[i - 1].demand.resource < result[i].demand.resource }
+
+  var lightest = Map<Text, Reading>()
+  for at, reading in readings {
+    invariant every name, kept in lightest {
+      kept.demand.resource == name and readings.any(each => identical(each, kept))
+    }
+
+    invariant every done in readings[..at] {
+      lightest.get(done.demand.resource) is some(kept) and kept.clients <= done.clients
+    }
+
+    name = reading.demand.resource
+    if lightest.get(name) is some(kept) and kept.clients <= reading.clients { continue }
+    lightest[name] = reading
+  }
+
+  lightest.values().sorted_by(kept => kept.demand.resource[..])
+}
+
+fn allows_less(demand: Demand, delivered: F64, tolerance: Tolerance) -> Bool {
+  demand.ceiling is some(ceiling) and delivered > (1.0 + tolerance) * ceiling
+}
+
+// Returns, for each level, the most useful throughput of any heavier one. The heaviest has none,
+// and gets minus infinity.
+fn most_beyond(levels: [Level]) -> List<F64> {
+  proved require are_well_formed(levels)
+
+  claim result.size == levels.size
+  claim every i in 0..levels.size { is_most_of(result[i], levels, i + 1) }
+
+  var most = -F64.infinity(), found = List.filled(levels.size, most)
+  for at, level in reverse levels {
+    invariant found.size == levels.size and is_most_of(most, levels, at)
+    invariant every i in at..levels.size { is_most_of(found[i], levels, i + 1) }
+
+    found[at] = most
+    if level.useful_throughput > most { most = level.useful_throughput }
+  }
+
+  found
+}
+
+spec fn is_most_of(most: F64, levels: [Level], from: Int) -> Bool {
+  (every i, level in levels { i < from or level.useful_throughput <= most })
+    and (most == -F64.infinity()
+      or any i, level in levels { i >= from and identical(level.useful_throughput, most) })
 }

@@ -7,7 +7,7 @@ fn at(clients: Int, cpu: F64, disk: F64) -> Run {
 }
 
 fn summary(runs: [Run]) -> Text {
-  match find(levels_of(runs), 0.9) {
+  match find(levels_of(runs), 0.9, 0.05) {
     :saturated(busiest, others) => {
       names = [busiest.demand.resource] + others.map(other => other.resource)
       "{names.join(" and ")} saturated at {busiest.clients}"

@@ -8,7 +8,7 @@ import ./words { clients, name, number, number_below, percent, seconds }
 
 pub fn of(report: Report) -> Text {
   var sections = [runs(report.findings)] + tables(report.levels)
-  sections.push(bottleneck(report.bottleneck))
+  sections.push(bottleneck(report.bottleneck) + passed_over(report.passed_over))
   sections.push(fit(report.fit, report.levels, report.fall))
   if report.decline is some(found) { sections.push(decline(found)) }
   sections.join("\n\n")
@@ -70,6 +70,18 @@ fn bottleneck(found: Bottleneck) -> Text {
       "Limiting resource: none of those measured. The closest was {reading(busiest)}"
     :unmeasured => "Limiting resource: unknown, since no run that was used measured any"
   }
+}
+
+fn passed_over(readings: [Reading]) -> Text {
+  var text = ""
+  for each in readings {
+    ceiling = each.demand.ceiling else panic("only a reading with a ceiling is passed over")
+    text.add(
+      "\n  Passed over: {reading(each)}, since a heavier load delivered more than its {number(ceiling)}/s"
+    )
+  }
+
+  text
 }
 
 fn reading(busiest: Reading) -> Text {

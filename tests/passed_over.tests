@@ -1,7 +1,7 @@
 // Tries resources that read as saturated, though the service went on to deliver more than they
 // seemed to allow.
 
-import scaling { Options, Run, examine }
+import scaling { Options, Reading, Run, examine }
 
 import ../src/samples { failing, hung, steady, using }
 
@@ -79,6 +79,28 @@ test "what a lighter load delivered passes nothing over" {
     """
 }
 
+test "resources are listed in order of name, even from beyond the limit, and can't forge a line" {
+  runs = [
+    using(steady(1, 100.0), [("ssd", 0.92)]),
+    using(steady(8, 1000.0), [("db", 1.0)]),
+    using(steady(16, 500.0), [("bus\nPeak", 1.0)]),
+    steady(32, 1000.0),
+  ]
+
+  expect section(runs) == """
+    Limiting resource: db, 100% busy at 8 clients
+      At that demand it allows 1000 useful requests/s.
+      Passed over: bus\u{fffd}Peak, 100% busy at 16 clients, since a heavier load delivered more than its 500/s
+      Passed over: ssd, 92% busy at 1 client, since a heavier load delivered more than its 109/s
+    """
+}
+
+test "an excluded run and failed requests pass nothing over" {
+  heavier = each(Run { ..steady(16, 5000.0), clients: 32 }, failing(steady(16, 5000.0), 4000.0))
+  report = examine([using(steady(8, 900.0), [("db", 0.9)]), heavier])
+  expect report.bottleneck is :saturated(_, []) and report.passed_over == []
+}
+
 // These few values often tie, and often saturate. A resource may go unmeasured at a load.
 type Hundreds = Int where 0 <= it <= 6
 type Step = Int where 0 <= it <= 3
@@ -109,5 +131,50 @@ test "no resource that's named as a limit allows less than was delivered" (sampl
     for run in runs.filter(run => run.clients > busiest.clients) {
       expect run.useful_throughput() - ceiling <= tolerance * ceiling
     }
+  }
+}
+
+data Seen { clients: Int, resource: Text, percent: Int }
+
+fn seen(reading: Reading) -> Seen {
+  percent = (100.0 * reading.demand.utilization).round().to_int() else panic("it's a number")
+  Seen { clients: reading.clients, resource: reading.demand.resource, percent }
+}
+
+// A ceiling is the rate over the utilization, so whole numbers can say whether it was exceeded.
+fn Seen.is_outdone(self, samples: [Sample], tolerance_percent: Int) -> Bool {
+  rate = samples[@clients - 1].rate
+  samples[@clients..].any(heavier => heavier.rate * @percent > (100 + tolerance_percent) * rate)
+}
+
+test "the limit and the list are those that a plain search gives" (samples: [Sample; 5]) {
+  tolerance_percent = each(7, 31)  // No sample is on the very edge of these.
+  report = examine(runs_of(samples), Options { tolerance: F64(tolerance_percent) / 100.0 })
+
+  // These are in the order that settles a tie.
+  var readings = List<Seen>()
+  for i, sample in samples {
+    for resource in resources.sorted() {
+      percent = sample.percent(resource) else continue
+      readings.push(Seen { clients: i + 1, resource, percent })
+    }
+  }
+
+  full = readings.filter(one => one.percent >= 90)
+  passed = full.filter(one => one.is_outdone(samples, tolerance_percent))
+  expect report.passed_over.map(seen)
+    == resources.sorted().filter_map(name => passed.first_where(one => one.resource == name))
+
+  left = full.filter(one => not passed.has(one))
+  rivals = left.filter(one => one.clients == left[0].clients)
+  match report.bottleneck {
+    :saturated(busiest, others) => {
+      expect seen(busiest) == rivals.max_by(one => one.percent)
+      expect others.map(demand => seen(Reading { clients: busiest.clients, demand }))
+        == rivals.filter(one => one != seen(busiest))
+    }
+    :unsaturated(busiest) =>
+      expect left.is_empty() and seen(busiest) == readings.max_by(one => one.percent)
+    :unmeasured => expect readings.is_empty()
   }
 }

@@ -92,6 +92,7 @@ fn used_runs(report: Report) -> List<Run> {
 fn agree(a: Report, b: Report) -> Bool {
   a.levels == b.levels
     and a.bottleneck == b.bottleneck
+    and a.passed_over == b.passed_over
     and a.fit == b.fit
     and a.decline == b.decline
     and a.fall == b.fall
@@ -151,7 +152,7 @@ test "a used run has just the doubts that are true of it" (sketches: List<Sketch
 test "of equally busy resources, the one at the lighter load is named, and then the first by name" {
   busy = each(0.5, 0.95)
   report = examine([
-    using(steady(16, 200.0), [("bus", busy)]),
+    using(steady(16, 105.0), [("bus", busy)]),
     using(steady(8, 100.0), [("pool", busy), ("cpu", busy), ("disk", busy)]),
   ])
 
