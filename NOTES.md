@@ -1,9 +1,7 @@
 # Notes
 
 ## Open questions
-1. **Should a tie between pauses go to the one that more runs really had?** Slow runs fit almost any pause. So one stray run with no pause can tie with four that paused for a second, win as the shortest, and exclude the light one of the four.
-2. **Should requests in progress be checked against the client count?** 110 in progress with 100 clients is used if throughput × response time is about 105, since each is within 5% of that.
-3. **Does the very edge of a rule matter?** A difference of just the tolerance can go either way: one client with a 10 ms response is used at 95/s, and excluded at 105/s. Printing can also round onto an edge, so an unsaturated 89.96% prints as 90%, and a peak extrapolated to 32.02 clients prints as 32.
+None.
 
 ## Rules that must always hold
 1. None of my runs goes missing. Each is either used, or excluded with a named inconsistency.
@@ -21,11 +19,13 @@
 - The curve is the Universal Scalability Law, whose three parameters are one client's throughput, contention and coordination.
 - A load is a client count, in a closed test: each client sends a request, waits for the answer and pauses. A test that sends at a fixed rate, with no set number of clients, isn't covered.
 - Numbers have to agree within 5%, unless the caller chooses otherwise.
+- Each identity is checked by itself, so 110 requests in progress with 100 clients is used if throughput × response time is about 105.
+- A number on the very edge of a rule may go either way: one client with a 10 ms response is used at 95/s, and excluded at 105/s. It may also print as the edge, so an unsaturated 89.96% prints as 90%, and a peak at 32.02 clients prints as 32, even if that's the heaviest load or the rise.
 - Runs that differ from the prevailing pause are excluded, since their client counts would be a different kind of load. An option allows them.
 - A run in which every request failed is used if its numbers agree, with a useful throughput of zero, since leaving it out would hide a collapse.
 - A hang is a run that finished no requests. It counts wherever one in which everything failed does. Its own pause still has to be a sound number, and can be the one that prevails.
 - A hang has the doubt that a demand exceeds the response time if more of a resource's cores, disks or connections were busy than it had clients.
-- The prevailing pause is one of the consistent runs' own: the one that the most of them fit, and the shortest in a tie. A run fits a pause that's off by no more than the tolerance times the interval between a client's requests.
+- The prevailing pause is one of the consistent runs' own: the one that the most of them fit, and the shortest in a tie, however few runs really had it. A run fits a pause that's off by no more than the tolerance times the interval between a client's requests.
 - Repeats of a load are averaged before anything is concluded, so a resource is saturated only if its mean utilization at a load is.
 - Among equally busy resources, the one that's named is at the lighter load, and then first by name.
 - A resource is listed as passed over even if that happened at a heavier load than the limit's.

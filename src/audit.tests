@@ -42,6 +42,10 @@ test "work in progress leaves out the clients that are pausing" {
     == [:in_progress_mismatch(Mismatch { reported: 100.0, implied: 25.0 })]
 }
 
+test "each identity is checked by itself" {
+  expect audit(Run { ..steady(100, 100.0), response_seconds: 1.048, in_progress: 110.0 }) == []
+}
+
 test "each broken identity is named" {
   expect audit(Run { ..paused(), response_seconds: 250.0, in_progress: 25.0 })
     is [:clients_mismatch(_), :in_progress_mismatch(_)]

@@ -1,4 +1,4 @@
-import ./samples { pausing }
+import ./samples { pausing, steady }
 
 fn prevailing_of(pauses: [F64]) -> F64? { prevailing(pauses.map(pausing), 0.05) }
 
@@ -9,6 +9,11 @@ expect prevailing_of([0.0, 0.0, 1.0, 2.0, 3.0]) == 0.0
 
 test "measured pauses that differ a little count as one" {
   expect prevailing_of([0.0, 0.0, 1.01, 0.99, 1.0]) == 0.99
+}
+
+test "a tie goes to the shortest pause, though more runs had another" {
+  slow = Run { ..steady(41, 1.0), response_seconds: 40.0, pause_seconds: 1.0 }
+  expect prevailing([pausing(1.0), slow, slow, slow, pausing(0.0)], 0.05) == 0.0
 }
 
 test "a difference is judged against the time between a client's requests" {
