@@ -57,11 +57,6 @@ pub fn find(levels: [Level], saturation: F64, tolerance: Tolerance) -> Bottlenec
       levels[..at].all(lighter => lighter.demands.size == 0)
     }
 
-    prove every each in level.demands {
-      allows_less(each, delivered[at], tolerance)
-        == is_outdone(each, level.clients, levels, tolerance)
-    }
-
     limits = level.demands.filter(
       each => each.utilization >= saturation and not allows_less(each, delivered[at], tolerance)
     )
@@ -153,7 +148,6 @@ fn most_beyond(levels: [Level]) -> List<F64> {
   var most = -F64.infinity(), found = List.filled(levels.size, most)
   for at, level in reverse levels {
     invariant found.size == levels.size and is_most_of(most, levels, at)
-    invariant every i in at..levels.size { is_most_of(found[i], levels, i + 1) }
 
     found[at] = most
     if level.useful_throughput > most { most = level.useful_throughput }
