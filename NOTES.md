@@ -14,6 +14,9 @@ None.
 8. A load at which nothing finished counts as zero useful throughput, unless its other numbers exclude it by name.
 9. When useful throughput was measured to rise and then fall, any peak that I'm told is above the rise and before the fall.
 10. I'm never told that the limiting resource allows less than a heavier load delivered, beyond the tolerance.
+11. I'm never told that my goal is met, estimated or bounded at or beyond a load that was measured to miss it.
+12. A number of clients beyond those that I measured is labeled as extrapolation.
+13. Giving a goal changes nothing else in the report.
 
 ## Other rules
 - The curve is the Universal Scalability Law, whose three parameters are one client's throughput, contention and coordination.
@@ -37,3 +40,8 @@ None.
 - With mixed pauses allowed, runs that have the same client count are one load, whatever their pauses.
 - A printed peak's load is rounded down where rounding up would reach the fall, so 39.98 prints as 39.9 if the fall is at 40.
 - The printed report calls an unnamed run by its position, from 1, and replaces control characters in names.
+- A level's number equals the goal if they're the same to twelve digits, so two failures in three meet a share of 2/3. A load at which everything failed misses every goal.
+- An estimate or a bound that's short of the nearest whole number by no more than one part in 10¹¹ is that number, so 100/s × 1.15 s is 115 clients, though floating point makes it 114.99….
+- A bound is left out if it's above 1e18 after it was raised to the heaviest load.
+- A ceiling comes from just the repeats that measured its resource, so the cap can be below its load's useful throughput.
+- The table gives a response time and a failed share to three significant digits, so a rare failure doesn't print as 0%. The goal is printed to twelve.
