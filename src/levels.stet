@@ -18,6 +18,12 @@ pub data Level {
   run_count: Int,
   // The mean of the runs' successful requests per second, to twelve significant digits.
   useful_throughput: F64,
+  // The mean of the runs' response times, each weighted by the requests per second that it covers,
+  // to twelve significant digits. It's none if they cover none.
+  response_seconds: F64? = none,
+  // The fraction of the runs' requests that failed, to twelve significant digits. It's none if
+  // nothing finished.
+  failed_share: F64? = none,
   // In order of the resources' names.
   demands: List<Demand>,
 }
@@ -107,8 +113,20 @@ fn level_of(clients: Int, repeats: [Run]) -> Level {
     clients,
     run_count: repeats.size,
     useful_throughput: rounded(repeats.sum(run => run.useful_throughput()) / F64(repeats.size)),
+    response_seconds: response_seconds_of(repeats),
+    failed_share: failed_share_of(repeats),
     demands: demands_of(repeats),
   }
+}
+
+fn response_seconds_of(repeats: [Run]) -> F64? {
+  covered = repeats.sum(run => run.response_rate())
+  quotient(repeats.sum(run => run.responding()), covered).map(rounded)
+}
+
+fn failed_share_of(repeats: [Run]) -> F64? {
+  finished = repeats.sum(run => run.requests_per_second)
+  quotient(repeats.sum(run => run.failures_per_second), finished).map(rounded)
 }
 
 fn demands_of(repeats: [Run]) -> List<Demand> {

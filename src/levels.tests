@@ -7,8 +7,22 @@ expect levels_of([]) == []
 
 test "repeats are averaged, and levels are in order of load" {
   expect levels_of([steady(8, 400.0), steady(1, 100.0), steady(8, 500.0)]) == [
-    Level { clients: 1, run_count: 1, useful_throughput: 100.0, demands: [] },
-    Level { clients: 8, run_count: 2, useful_throughput: 450.0, demands: [] },
+    Level {
+      clients: 1,
+      run_count: 1,
+      useful_throughput: 100.0,
+      response_seconds: 0.01,
+      failed_share: 0.0,
+      demands: [],
+    },
+    Level {
+      clients: 8,
+      run_count: 2,
+      useful_throughput: 450.0,
+      response_seconds: 0.0177777777778,
+      failed_share: 0.0,
+      demands: [],
+    },
   ]
 }
 
@@ -63,4 +77,33 @@ test "a hang is averaged with its load's other repeats" {
 
   expect level.useful_throughput == 50.0
   expect level.demands.map(demand => demand.seconds_per_request) == [0.01, none]
+}
+
+fn response_and_share(runs: [Run]) -> (F64?, F64?) {
+  level = levels_of(runs)[0]
+  (level.response_seconds, level.failed_share)
+}
+
+test "a response time and a failed share are over requests, and not over runs" {
+  expect response_and_share([failing(steady(8, 400.0), 200.0), steady(8, 800.0)])
+    == (0.0133333333333, 0.166666666667)
+}
+
+test "failures that are timed apart have no weight in the response time" {
+  apart = Run {
+    ..failing(steady(10, 1000.0), 500.0),
+    response_seconds: 0.018,
+    failure_seconds: 0.002,
+  }
+
+  expect response_and_share([steady(10, 1000.0), apart]) == (0.0126666666667, 0.25)
+}
+
+test "a response time that covers no requests adds nothing to a level" {
+  response_seconds = each(0.0, 9.0, -1.0, F64.nan(), F64.infinity())
+  hang = Run { ..hung(8), response_seconds }
+  dead = Run { ..failing(steady(8, 400.0), 400.0), response_seconds, failure_seconds: 0.02 }
+  expect response_and_share([hang]) == (none, none)
+  expect response_and_share([dead]) == (none, 1.0)
+  expect response_and_share([hang, dead, steady(8, 100.0)]) == (0.08, 0.8)
 }

@@ -45,13 +45,15 @@ internal fn Run.response_rate(self) -> F64 {
   if @failure_seconds is none { @requests_per_second } else { @useful_throughput() }
 }
 
+// The mean number of those requests that were unanswered.
+internal fn Run.responding(self) -> F64 { waiting(@response_rate(), @response_seconds) }
+
 // The mean number of unanswered requests by Little's law, which is rate multiplied by time.
 // Failures count here, since a client waits for those too. In a hang, every client is waiting.
 pub fn Run.implied_in_progress(self) -> F64 {
   if @is_hang() { return F64(@clients) }
-  responding = waiting(@response_rate(), @response_seconds)
-  failure_seconds = @failure_seconds else return responding
-  responding + waiting(@failures_per_second, failure_seconds)
+  failure_seconds = @failure_seconds else return @responding()
+  @responding() + waiting(@failures_per_second, failure_seconds)
 }
 
 // A tool may write NaN for the mean time of no requests, and zero times that isn't zero.

@@ -4,7 +4,7 @@ import unicode
 
 import ../scaling { Bottleneck, Curve, Decline, Finding, Fit, Level, Peak, Point, Reading, Report }
 import ./curve { Load, parameter_count }
-import ./words { clients, name, number, number_below, percent, seconds }
+import ./words { clients, name, number, number_below, percent, seconds, share }
 
 pub fn of(report: Report) -> Text {
   var sections = [runs(report.findings)] + tables(report.levels)
@@ -32,16 +32,23 @@ fn runs(findings: [Finding]) -> Text {
 // Returns the table of loads, with a row for each resource, or nothing if no run was used.
 fn tables(levels: [Level]) -> List<Text> {
   if levels.is_empty() { return [] }
-  var rows: List<List<Text>> = [["Clients", "Runs", "Useful/s"]]
+  var rows: List<List<Text>> = [["Clients", "Runs", "Useful/s", "Response", "Failed"]]
   if levels.any(level => not level.demands.is_empty()) {
     rows[0].append(["Resource", "Busy", "Per request", "Per success"])
   }
 
   for level in levels {
-    load: List<Text> = ["{level.clients}", "{level.run_count}", number(level.useful_throughput)]
+    load: List<Text> = [
+      "{level.clients}",
+      "{level.run_count}",
+      number(level.useful_throughput),
+      level.response_seconds.map(seconds) else "-",
+      level.failed_share.map(share) else "-",
+    ]
+
     if level.demands.is_empty() { rows.push(load) }
     for index, demand in level.demands {
-      var row: List<Text> = if index == 0 { load } else { ["", "", ""] }
+      var row: List<Text> = if index == 0 { load } else { ["", "", "", "", ""] }
       per_request = demand.seconds_per_request.map(seconds) else "-"
       per_success = demand.seconds_per_success.map(seconds) else "-"
       row.append([demand.resource, percent(demand.utilization), per_request, per_success])
@@ -49,7 +56,19 @@ fn tables(levels: [Level]) -> List<Text> {
     }
   }
 
-  [unicode.format_table(rows, [:right, :right, :right, :left, :right, :right, :right]).trim_end()]
+  [
+    unicode.format_table(rows, [
+      :right,
+      :right,
+      :right,
+      :right,
+      :right,
+      :left,
+      :right,
+      :right,
+      :right,
+    ]).trim_end(),
+  ]
 }
 
 fn bottleneck(found: Bottleneck) -> Text {

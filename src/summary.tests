@@ -1,5 +1,5 @@
 import ../scaling { Run, examine }
-import ./samples { failing, lawful, pausing, steady, using }
+import ./samples { failing, hung, lawful, pausing, steady, using }
 
 fn says(runs: [Run], line: Str) -> Bool { of(examine(runs)).lines().has(line) }
 
@@ -60,6 +60,13 @@ test "a suspect run is named, and its name can't forge a line" {
 test "a load with no successes has no demand per success" {
   expect says(
     [using(failing(steady(1, 10.0), 10.0), [("cpu", 0.4)])],
-    "      1     1         0  cpu        40%        40 ms            -",
+    "      1     1         0    100 ms    100%  cpu        40%        40 ms            -",
   )
+}
+
+test "the table has response times and failed shares even with no resources" {
+  runs = [failing(steady(8, 700.0), 0.07), hung(64)]
+  expect says(runs, "Clients  Runs  Useful/s  Response  Failed")
+  expect says(runs, "      8     1       700   11.4 ms   0.01%")
+  expect says(runs, "     64     1         0         -       -")
 }

@@ -17,6 +17,9 @@ pub fn number_below(x: F64, limit: Int) -> Text {
 
 pub fn percent(fraction: F64) -> Text { "{(100.0 * fraction).round_to(1)}%" }
 
+// A percentage with three significant digits, for a fraction that matters even if it's tiny.
+pub fn share(fraction: F64) -> Text { "{number(100.0 * fraction)}%" }
+
 pub fn seconds(x: F64) -> Text {
   if x >= 1.0 or x == 0.0 { "{number(x)} s" } else { "{number(1000.0 * x)} ms" }
 }

@@ -34,7 +34,8 @@ test "a pool that's full in a hang is the limit, and has no demand" {
     and (limit.demand.resource, limit.clients, limit.demand.ceiling) == ("pool", 64, 0.0)
   expect report.levels[4].demands.map(pool => (pool.seconds_per_request, pool.seconds_per_success))
     == [(none, none)]
-  expect "{report}".lines().has("     64     1         0  pool      100%            -            -")
+  expect "{report}".lines()
+    .has("     64     1         0         -       -  pool      100%            -            -")
 }
 
 test "all of a hang's clients are waiting" {
@@ -96,5 +97,11 @@ test "the mean of no requests changes nothing" (drawn: F64, has_failed: [Bool; 4
     Run { ..run, failure_seconds: run.response_seconds, response_seconds: nothing }
   })
 
-  expect "{examine(timed_apart)}" == "{examine(plain)}"
+  // Once its failures are timed apart, a load at which everything failed has no response time.
+  var expected = examine(plain)
+  for i in 0..4 {
+    if has_failed[i] { expected.levels[i].response_seconds = none }
+  }
+
+  expect "{examine(timed_apart)}" == "{expected}"
 }
