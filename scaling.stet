@@ -7,6 +7,7 @@ must only panic explicitly
 
 import ./src/audit
 import ./src/bottleneck as limits
+import ./src/cap as caps
 import ./src/curve as law
 import ./src/doubts
 import ./src/levels as loads
@@ -33,6 +34,7 @@ pub type Demand = loads.Demand
 pub type Saturation = limits.Saturation
 pub type Bottleneck = limits.Bottleneck
 pub type Reading = limits.Reading
+pub type Cap = caps.Cap
 pub type Curve = law.Curve
 pub type Load = law.Load
 pub type Shares = law.Shares
@@ -79,6 +81,11 @@ pub data Report {
   // The saturated readings that aren't the limit, since a heavier load delivered more than their
   // ceilings. Each resource has at most one here, its lightest, and they're in order of name.
   passed_over: List<Reading> = [],
+  // The lowest ceiling at the heaviest load. It's none if that load has no ceiling.
+  cap: Cap? = none,
+  // Whether there's no decline, and the peak exceeds the cap by more than the tolerance. If so,
+  // distrust the peak and the curve's coordination.
+  peak_overshoots: Bool = false,
 }
 
 Report is Shown {
@@ -292,6 +299,12 @@ pub fn examine(runs: [Run], options: Options = Options {}) -> Report {
   rise = peaks.rise(levels, options.tolerance)
   fit = fit_of(levels, rise, measured, options.tolerance)
 
+  cap = caps.find(levels)
+  peak_overshoots = decline is none
+    and fit is :fitted(_, peak)
+    and cap is some(lowest)
+    and caps.is_exceeded(lowest, peak, options.tolerance)
+
   curve: Curve? = if fit is :fitted(fitted, _) { fitted } else { none }
   findings = runs.map(run => {
     found = reasons_to_exclude(run, pause_seconds, options.tolerance)
@@ -327,6 +340,8 @@ pub fn examine(runs: [Run], options: Options = Options {}) -> Report {
     decline,
     fall: measured?.fall,
     passed_over,
+    cap,
+    peak_overshoots,
   }
 }
 

@@ -38,3 +38,22 @@ pub fn lawful(loads: [Int], solo: F64, contention: F64, coordination: F64) -> Li
 
 // A run in which no request finished.
 pub fn hung(clients: Int) -> Run { Run { ..steady(clients, 0.0), response_seconds: 0.0 } }
+
+// A test with a pause of one second, which goes on until the database is full.
+pub fn long_ramp() -> List<Run> {
+  [
+    (10, 9.85, 0.015, 0.04, 0.1),
+    (25, 24.6, 0.017, 0.1, 0.25),
+    (50, 48.8, 0.024, 0.2, 0.49),
+    (75, 72.2, 0.039, 0.29, 0.72),
+    (100, 92.1, 0.086, 0.37, 0.92),
+    (150, 100.0, 0.5, 0.4, 1.0),
+    (200, 100.0, 1.0, 0.4, 1.0),
+  ].map(((clients, rate, response_seconds, cpu, db)) => {
+    run = Run { ..steady(clients, rate), response_seconds, pause_seconds: 1.0 }
+    using(run, [("cpu", cpu), ("db", db)])
+  })
+}
+
+// The same test, stopped before anything is saturated.
+pub fn short_ramp() -> List<Run> { long_ramp()[..4] }

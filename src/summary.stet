@@ -9,7 +9,7 @@ import ./words { clients, name, number, number_below, percent, seconds, share }
 pub fn of(report: Report) -> Text {
   var sections = [runs(report.findings)] + tables(report.levels)
   sections.push(bottleneck(report.bottleneck) + passed_over(report.passed_over))
-  sections.push(fit(report.fit, report.levels, report.fall))
+  sections.push(fit(report.fit, report.levels, report.fall) + overshoot(report))
   if report.decline is some(found) { sections.push(decline(found)) }
   sections.join("\n\n")
 }
@@ -147,6 +147,12 @@ fn peak(top: Peak, fall: Int?) -> Text {
 fn point(at: Point, fall: Int?) -> Text {
   load = if fall is some(limit) { number_below(at.clients, limit) } else { number(at.clients) }
   "about {number(at.useful_throughput)}/s at a load of {load}"
+}
+
+fn overshoot(report: Report) -> Text {
+  if not report.peak_overshoots { return "" }
+  cap = report.cap else panic("only a cap can be overshot")
+  "\n  That's more than the {number(cap.ceiling)}/s that {name(cap.resource)} allows, so distrust this peak and the curve's coordination."
 }
 
 fn decline(found: Decline) -> Text {

@@ -96,6 +96,8 @@ fn agree(a: Report, b: Report) -> Bool {
     and a.fit == b.fit
     and a.decline == b.decline
     and a.fall == b.fall
+    and a.cap == b.cap
+    and a.peak_overshoots == b.peak_overshoots
 }
 
 // The sketches' sums are exact, so their order can't even change the rounding.

@@ -1,0 +1,32 @@
+// Finds the most useful throughput that the resources allow, and checks the peak against it.
+
+import ./audit { Tolerance }
+import ./levels { Level }
+import ./peak { Peak }
+
+// The lowest ceiling at the heaviest load. Unlike the limiting resource, it needn't be saturated.
+pub data Cap { resource: Text, ceiling: F64 }
+
+// The levels go from the lightest to the heaviest. A tie goes to the first resource by name.
+pub fn find(levels: [Level]) -> Cap? {
+  heaviest = try levels.last()
+  var lowest: Cap? = none
+  for demand in heaviest.demands {
+    ceiling = demand.ceiling else continue
+    if lowest is some(earlier) and earlier.ceiling <= ceiling { continue }
+    lowest = Cap { resource: demand.resource, ceiling }
+  }
+
+  lowest
+}
+
+// Says whether a peak's throughput is above the cap by more than the tolerance.
+pub fn is_exceeded(cap: Cap, peak: Peak, tolerance: Tolerance) -> Bool {
+  throughput = match peak {
+    :confirmed(at) | :unconfirmed(at) | :extrapolated(at) => at.useful_throughput
+    :measured(best) => best.useful_throughput
+    :absent => return false
+  }
+
+  throughput > (1.0 + tolerance) * cap.ceiling
+}

@@ -1,0 +1,75 @@
+// Tries the cap, and peaks that promise more than it allows.
+
+import scaling { Cap, Options, Run, examine }
+
+import ../src/samples { hung, lawful, long_ramp, short_ramp, steady, using }
+
+test "a peak that the database doesn't allow overshoots, though nothing is saturated" {
+  report = examine(short_ramp())
+  expect report.cap == Cap { resource: "db", ceiling: 100.277777778 }
+  expect report.bottleneck is :unsaturated(_) and report.peak_overshoots
+  expect "{report}".lines().last_items(2) == [
+    "Peak (extrapolation): about 237/s at a load of 480. That's outside the measured range.",
+    "  That's more than the 100/s that db allows, so distrust this peak and the curve's coordination.",
+  ]
+}
+
+test "with no resources, there's no cap to overshoot" {
+  report = examine(short_ramp().map(run => using(run, [])))
+  expect report.cap is none and not report.peak_overshoots and not "{report}".contains("distrust")
+  expect report.fit == examine(short_ramp()).fit
+}
+
+test "a peak has to exceed the cap by more than the tolerance" {
+  runs = [
+    steady(1, 71.4),
+    steady(2, 89.7),
+    steady(4, 98.4),
+    steady(8, 100.0),
+    steady(16, 100.0),
+    using(steady(32, 100.0), [("db", 1.0)]),
+  ]
+
+  report = examine(runs)
+  expect "{report}".contains("about 102/s") and not report.peak_overshoots
+  expect examine(runs, Options { tolerance: 0.01 }).peak_overshoots
+}
+
+test "no peak overshoots if there's a decline" {
+  report = examine([
+    steady(1, 100.0),
+    steady(8, 609.0),
+    steady(32, 1129.0),
+    using(steady(128, 810.0), [("cpu", 0.99)]),
+  ])
+
+  expect "{report}".contains("about 1145/s") and report.cap?.ceiling == 818.181818182
+  expect not report.peak_overshoots
+}
+
+test "nothing overshoots if there's no peak" {
+  runs = each(lawful([1, 4, 16], 100.0, 0.04, 0.0), lawful([1, 4], 100.0, 0.04, 0.0006))
+  report = examine(runs.map(run => using(run, [("cpu", 1.0)])))
+  expect report.cap is not none and not report.peak_overshoots
+}
+
+test "the cap is the first by name in a tie, and never an idle resource" {
+  run = using(steady(8, 100.0), [("db", 0.5), ("bus", 0.0), ("cache", 0.5), ("api", 0.25)])
+  expect examine([run]).cap == Cap { resource: "cache", ceiling: 200.0 }
+}
+
+test "the cap comes from just the heaviest load that was used" {
+  light = using(steady(8, 100.0), [("db", 1.0)])
+  heavy = using(steady(16, 150.0), [("cpu", 0.5)])
+  expect examine([heavy, light]).cap == Cap { resource: "cpu", ceiling: 300.0 }
+  expect examine([light, Run { ..heavy, response_seconds: 9.0 }]).cap?.ceiling == 100.0
+  expect examine([light, using(hung(16), [("cpu", 0.5)])]).cap?.ceiling == 0.0
+  expect examine([light, using(heavy, [("cpu", 0.0)])]).cap is none
+  expect examine([light, using(heavy, [])]).cap is none
+  expect examine([]).cap is none
+}
+
+test "the cap's name can't forge a line" {
+  report = examine(short_ramp().map(run => using(run, [("db\nPeak", 0.72)])))
+  expect "{report}".contains("the 100/s that db\u{fffd}Peak allows")
+}
