@@ -10,6 +10,7 @@ import ./src/bottleneck as limits
 import ./src/cap as caps
 import ./src/curve as law
 import ./src/doubts
+import ./src/goal as goals
 import ./src/levels as loads
 import ./src/pauses
 import ./src/peak as peaks
@@ -43,6 +44,12 @@ pub type Point = peaks.Point
 pub type Measured = peaks.Measured
 pub type Decline = peaks.Decline
 pub type Doubt = doubts.Doubt
+pub type Goal = goals.Goal
+pub type ResponseLimit = goals.ResponseLimit
+pub type FailureLimit = goals.FailureLimit
+pub type Answer = goals.Answer
+pub type Miss = goals.Miss
+pub type Reason = goals.Reason
 
 pub data Options {
   // How far apart two numbers that should be equal may be, as a fraction.
@@ -51,6 +58,8 @@ pub data Options {
   saturation: Saturation = 0.9,
   // Set this for a paced test, whose clients pause less as responses slow down.
   allows_mixed_pauses: Bool = false,
+  // Give this to learn how many clients can be served acceptably.
+  goal: Goal? = none,
 }
 
 // A run that's used may have no doubts, but one that's excluded always has an inconsistency.
@@ -86,6 +95,10 @@ pub data Report {
   // Whether there's no decline, and the peak exceeds the cap by more than the tolerance. If so,
   // distrust the peak and the curve's coordination.
   peak_overshoots: Bool = false,
+  // The goal that was given, and how many clients can be served within it. Both are none without
+  // one.
+  goal: Goal? = none,
+  answer: Answer? = none,
 }
 
 Report is Shown {
@@ -305,6 +318,8 @@ pub fn examine(runs: [Run], options: Options = Options {}) -> Report {
     and cap is some(lowest)
     and caps.is_exceeded(lowest, peak, options.tolerance)
 
+  answer = options.goal.map(goal => goals.answer(goal, levels))
+
   curve: Curve? = if fit is :fitted(fitted, _) { fitted } else { none }
   findings = runs.map(run => {
     found = reasons_to_exclude(run, pause_seconds, options.tolerance)
@@ -342,6 +357,8 @@ pub fn examine(runs: [Run], options: Options = Options {}) -> Report {
     passed_over,
     cap,
     peak_overshoots,
+    goal: options.goal,
+    answer,
   }
 }
 

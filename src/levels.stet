@@ -24,6 +24,8 @@ pub data Level {
   // The fraction of the runs' requests that failed, to twelve significant digits. It's none if
   // nothing finished.
   failed_share: F64? = none,
+  // Whether any of the runs finished no requests, which those two numbers can't show.
+  has_hang: Bool = false,
   // In order of the resources' names.
   demands: List<Demand>,
 }
@@ -115,6 +117,7 @@ fn level_of(clients: Int, repeats: [Run]) -> Level {
     useful_throughput: rounded(repeats.sum(run => run.useful_throughput()) / F64(repeats.size)),
     response_seconds: response_seconds_of(repeats),
     failed_share: failed_share_of(repeats),
+    has_hang: repeats.any(run => run.is_hang()),
     demands: demands_of(repeats),
   }
 }

@@ -4,13 +4,20 @@ import unicode
 
 import ../scaling { Bottleneck, Curve, Decline, Finding, Fit, Level, Peak, Point, Reading, Report }
 import ./curve { Load, parameter_count }
-import ./words { clients, name, number, number_below, percent, seconds, share }
+import ./goal { Answer, Goal, Miss }
+import ./words {
+  clients, exact_seconds, exact_share, name, number, number_below, percent, seconds, share,
+}
 
 pub fn of(report: Report) -> Text {
   var sections = [runs(report.findings)] + tables(report.levels)
   sections.push(bottleneck(report.bottleneck) + passed_over(report.passed_over))
   sections.push(fit(report.fit, report.levels, report.fall) + overshoot(report))
   if report.decline is some(found) { sections.push(decline(found)) }
+  if report.goal is some(wanted) and report.answer is some(found) {
+    sections.push("{goal(wanted)}\n  {answer(found)}")
+  }
+
   sections.join("\n\n")
 }
 
@@ -161,4 +168,27 @@ fn decline(found: Decline) -> Text {
 
 fn throughput(level: Level) -> Text {
   "{number(level.useful_throughput)}/s at {clients(level.clients)}"
+}
+
+fn goal(wanted: Goal) -> Text {
+  "Goal: a mean response time of at most {exact_seconds(wanted.response_seconds)}, with at most {exact_share(wanted.failed_share)} of requests failing."
+}
+
+fn answer(found: Answer) -> Text {
+  match found {
+    :unknown => "Whether it's met is unknown, since no run was used."
+    :none_met(missed) => "It was missed even at the lightest load, {miss(missed)}."
+    :between(met, missed) => "It was met up to {clients(met)}, and missed at {miss(missed)}."
+    :all_met(heaviest) => "It was met at every measured load, up to {clients(heaviest)}."
+  }
+}
+
+fn miss(missed: Miss) -> Text {
+  reasons = missed.reasons.map(reason => match reason {
+    :too_slow => "responses were too slow"
+    :too_many_failed => "too many requests failed"
+    :hang => "a run hung"
+  })
+
+  "{clients(missed.clients)}, where {reasons.join(" and ")}"
 }

@@ -1,5 +1,7 @@
 // Writes numbers and names for people to read.
 
+import ./rounding { rounded }
+
 // Keeps three significant digits, or all those before the point if there are more.
 pub fn number(x: F64) -> Text {
   magnitude = x.abs().log10().floor().to_int(-400, 400) else return "{x}"
@@ -23,6 +25,15 @@ pub fn share(fraction: F64) -> Text { "{number(100.0 * fraction)}%" }
 pub fn seconds(x: F64) -> Text {
   if x >= 1.0 or x == 0.0 { "{number(x)} s" } else { "{number(1000.0 * x)} ms" }
 }
+
+// These two are for limits that the caller chose, which three digits could misquote.
+pub fn exact_share(fraction: F64) -> Text { "{in_full(100.0 * fraction)}%" }
+
+pub fn exact_seconds(x: F64) -> Text {
+  if x >= 1.0 { "{in_full(x)} s" } else { "{in_full(1000.0 * x)} ms" }
+}
+
+fn in_full(x: F64) -> Text { rounded(x).without_exponent() }
 
 pub fn clients(count: Int) -> Text { count.with_noun("client", "clients") }
 

@@ -1,0 +1,57 @@
+// Says how many clients can be served within a goal. It reads the levels, and needs no curve.
+
+import ./levels { Level }
+import ./rounding { rounded }
+
+pub type ResponseLimit = F64 where it > 0.0 and it.is_finite()
+pub type FailureLimit = F64 where 0.0 <= it < 1.0
+
+// What counts as acceptable service. A number that equals its limit meets it.
+pub data Goal {
+  // The longest mean response time.
+  response_seconds: ResponseLimit,
+  // The largest fraction of requests that may fail. 0.01 is 1%.
+  failed_share: FailureLimit = 0.01,
+}
+
+pub type Reason = too_slow | too_many_failed | hang
+
+// The lightest load that missed the goal, and every reason, in the order above.
+pub data Miss { clients: Int, reasons: List<Reason> }
+
+pub type Answer =
+  // No run was used.
+  | unknown
+  // The lightest load missed the goal, so no heavier one counts.
+  | none_met(Miss)
+  // Every load up to `met` met the goal, and the next one missed it.
+  | between(met: Int, missed: Miss)
+  | all_met(heaviest: Int)
+
+// The levels go from the lightest to the heaviest.
+pub fn answer(goal: Goal, levels: [Level]) -> Answer {
+  heaviest = levels.last() else return :unknown
+  at = levels.find_where(level => not reasons_to_miss(level, goal).is_empty())
+    else return :all_met(heaviest.clients)
+  missed = Miss { clients: levels[at].clients, reasons: reasons_to_miss(levels[at], goal) }
+  if at == 0 { return :none_met(missed) }
+  :between(levels[at - 1].clients, missed)
+}
+
+fn reasons_to_miss(level: Level, goal: Goal) -> List<Reason> {
+  var found = List<Reason>()
+  if level.response_seconds is some(seconds) and is_over(seconds, goal.response_seconds) {
+    found.push(:too_slow)
+  }
+
+  // A limit can round up to one, but none allows every request to fail.
+  if level.failed_share is some(share) and (share == 1.0 or is_over(share, goal.failed_share)) {
+    found.push(:too_many_failed)
+  }
+
+  if level.has_hang { found.push(:hang) }
+  found
+}
+
+// A level's number that was rounded up still equals a limit such as 2/3.
+fn is_over(number: F64, limit: F64) -> Bool { number > limit and number != rounded(limit) }

@@ -1,0 +1,136 @@
+// Tries goals, and the answers that they get.
+
+import scaling { Answer, FailureLimit, Goal, Miss, Options, Reason, ResponseLimit, Run, examine }
+
+import ../src/samples { failing, hung, long_ramp, short_ramp, steady, using }
+
+fn within(response_seconds: F64) -> Options { Options { goal: Goal { response_seconds } } }
+
+fn allowing(response_seconds: F64, failed_share: F64) -> Options {
+  Options { goal: Goal { response_seconds, failed_share } }
+}
+
+fn answer(runs: [Run], options: Options) -> Answer {
+  examine(runs, options).answer else panic("a goal gets an answer")
+}
+
+fn miss(clients: Int, reasons: [Reason]) -> Miss { Miss { clients, reasons } }
+
+// The printed report's last section.
+fn ending(runs: [Run], options: Options) -> Text {
+  "{examine(runs, options)}".split_text("\n\n").last() else panic("every report has one")
+}
+
+fn base() -> List<Run> {
+  [steady(1, 100.0), steady(8, 700.0), steady(16, 1230.0), steady(32, 1975.0)]
+}
+
+test "by default there's no goal, and no answer" {
+  report = examine(short_ramp())
+  expect report.goal is none and report.answer is none and not "{report}".contains("Goal")
+}
+
+test "a goal's limits have ranges" {
+  expect [0.0, -1.0, F64.infinity(), F64.nan()].all(x => ResponseLimit.of(x) is none)
+  expect [5e-324, F64.max_value()].all(x => ResponseLimit.of(x) is not none)
+  expect [-0.01, 1.0, F64.nan()].all(x => FailureLimit.of(x) is none)
+  expect [0.0, 0.999].all(x => FailureLimit.of(x) is not none)
+}
+
+test "the answer is unknown if no run was used" {
+  runs = each<List<Run>>([], [Run { ..steady(8, 700.0), clients: 0 }])
+  expect answer(runs, within(1.0)) == :unknown
+  expect ending(runs, within(1.0)) == """
+    Goal: a mean response time of at most 1 s, with at most 1% of requests failing.
+      Whether it's met is unknown, since no run was used.
+    """
+}
+
+test "every load can meet the goal" {
+  expect answer(short_ramp(), within(0.2)) == :all_met(75)
+  expect examine(short_ramp(), within(0.2)).peak_overshoots
+  expect ending(short_ramp(), within(0.2)) == """
+    Goal: a mean response time of at most 200 ms, with at most 1% of requests failing.
+      It was met at every measured load, up to 75 clients.
+    """
+}
+
+test "the answer is between the last load that met the goal and the first that missed it" {
+  expect answer(long_ramp(), within(0.2)) == :between(100, miss(150, [:too_slow]))
+  expect answer(long_ramp(), within(0.086)) == :between(100, miss(150, [:too_slow]))
+  expect answer(long_ramp(), within(0.085)) == :between(75, miss(100, [:too_slow]))
+  expect ending(long_ramp(), within(0.2)) == """
+    Goal: a mean response time of at most 200 ms, with at most 1% of requests failing.
+      It was met up to 100 clients, and missed at 150 clients, where responses were too slow.
+    """
+}
+
+test "none met the goal if the lightest load missed it" {
+  expect answer(long_ramp(), within(0.01)) == :none_met(miss(10, [:too_slow]))
+  expect ending(long_ramp(), allowing(0.01234, 0.00001234)) == """
+    Goal: a mean response time of at most 12.34 ms, with at most 0.001234% of requests failing.
+      It was missed even at the lightest load, 10 clients, where responses were too slow.
+    """
+}
+
+test "fast failures don't meet a goal" {
+  runs = [steady(8, 700.0), failing(steady(16, 1000.0), 10.0), failing(steady(32, 5000.0), 4000.0)]
+  expect examine(runs).levels.map(level => level.failed_share) == [0.0, 0.01, 0.8]
+  expect examine(runs).levels[2].response_seconds == 0.0064
+  expect answer(runs, within(0.05)) == :between(16, miss(32, [:too_many_failed]))
+  expect answer(runs, allowing(0.012, 0.0)) == :between(8, miss(16, [:too_slow, :too_many_failed]))
+}
+
+test "repeats are judged together, and the answer needs no curve" {
+  runs = [steady(8, 400.0), steady(8, 800.0), steady(16, 900.0)]
+  expect examine(runs).fit == :too_few_loads(2)
+  expect answer(runs, within(0.014)) == :between(8, miss(16, [:too_slow]))
+
+  apart = Run {
+    ..failing(steady(10, 1000.0), 500.0),
+    response_seconds: 0.018,
+    failure_seconds: 0.002,
+  }
+
+  expect answer([steady(10, 1000.0), apart], within(0.014))
+    == :none_met(miss(10, [:too_many_failed]))
+}
+
+test "a hang misses the goal, even beside a good repeat" {
+  level = examine(base() + [hung(32)]).levels[3]
+  expect level.response_seconds == 0.0162025316456 and level.failed_share == 0.0
+  expect answer(base() + [hung(32)], within(0.05)) == :between(16, miss(32, [:hang]))
+  expect answer(base() + [hung(64)], within(0.05)) == :between(32, miss(64, [:hang]))
+}
+
+test "every reason is printed, and the answer follows even a decline" {
+  runs = [steady(1, 100.0), hung(8), failing(steady(8, 20.0), 10.0)]
+  expect ending(runs, within(0.05)).lines()[1..] == [
+    "  It was met up to 1 client, and missed at 8 clients, where responses were too slow and too many requests failed and a run hung.",
+  ]
+}
+
+test "only the lightest miss counts" {
+  runs = [steady(1, 100.0), steady(8, 200.0), steady(16, 1230.0), steady(32, 1975.0)]
+  expect answer(runs, within(0.02)) == :between(1, miss(8, [:too_slow]))
+  expect answer(runs[1..], within(0.02)) == :none_met(miss(8, [:too_slow]))
+}
+
+test "an excluded run misses no goal" {
+  var runs = base()
+  runs[1] = each(Run { ..runs[1], response_seconds: 0.04 }, Run { ..hung(8), in_progress: 0.0 })
+  expect answer(runs, within(0.02)) == :all_met(32)
+}
+
+test "a number that equals the goal meets it, even if it was rounded up" {
+  runs = [failing(steady(2, 3.0), 2.0)]
+  expect answer(runs, allowing(2.0 / 3.0, 2.0 / 3.0)) == :all_met(2)
+  expect answer(runs, allowing(0.666666666666, 0.666666666666))
+    == :none_met(miss(2, [:too_slow, :too_many_failed]))
+}
+
+test "no goal lets every request fail" {
+  laxest = allowing(F64.max_value(), 1.0 - F64.epsilon())
+  expect answer([failing(steady(8, 700.0), 700.0)], laxest)
+    == :none_met(miss(8, [:too_many_failed]))
+}
