@@ -1,7 +1,7 @@
 // Says how many clients can be served within a goal. It reads the levels, and needs no curve.
 
 import ./levels { Level }
-import ./rounding { rounded }
+import ./rounding { rounded, rounded_down }
 
 pub type ResponseLimit = F64 where it > 0.0 and it.is_finite()
 pub type FailureLimit = F64 where 0.0 <= it < 1.0
@@ -24,8 +24,9 @@ pub type Answer =
   | unknown
   // The lightest load missed the goal, so no heavier one counts.
   | none_met(Miss)
-  // Every load up to `met` met the goal, and the next one missed it.
-  | between(met: Int, missed: Miss)
+  // Every load up to `met` met the goal, and the next one missed it. There's an estimate if that
+  // one was only too slow. It's a guess, from `met` to just below the load that missed.
+  | between(met: Int, missed: Miss, estimate: Int?)
   | all_met(heaviest: Int)
 
 // The levels go from the lightest to the heaviest.
@@ -35,7 +36,9 @@ pub fn answer(goal: Goal, levels: [Level]) -> Answer {
     else return :all_met(heaviest.clients)
   missed = Miss { clients: levels[at].clients, reasons: reasons_to_miss(levels[at], goal) }
   if at == 0 { return :none_met(missed) }
-  :between(levels[at - 1].clients, missed)
+  met = levels[at - 1]
+  if missed.reasons != [:too_slow] { return :between(met.clients, missed, none) }
+  :between(met.clients, missed, estimate(met, levels[at], goal))
 }
 
 fn reasons_to_miss(level: Level, goal: Goal) -> List<Reason> {
@@ -55,3 +58,12 @@ fn reasons_to_miss(level: Level, goal: Goal) -> List<Reason> {
 
 // A level's number that was rounded up still equals a limit such as 2/3.
 fn is_over(number: F64, limit: F64) -> Bool { number > limit and number != rounded(limit) }
+
+// Returns the load at which a straight line between two levels' response times reaches the goal.
+fn estimate(met: Level, missed: Level, goal: Goal) -> Int {
+  fast = met.response_seconds else panic("a level that meets a goal has timed some successes")
+  slow = missed.response_seconds else panic("a level that's too slow has a response time")
+  gap = missed.clients - met.clients
+  extra = F64(gap) * ((goal.response_seconds - fast) / (slow - fast))
+  met.clients + rounded_down(extra).to_int_clamped(0, gap - 1)
+}

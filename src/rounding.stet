@@ -21,3 +21,10 @@ pub fn rounded(x: F64) -> F64 {
   if not ((1.0 - margin) * x <= short <= (1.0 + margin) * x) { panic("twelve digits are close") }
   short
 }
+
+// Rounds down to a whole number, unless the nearest one is within the margin. Otherwise 100 times
+// 1.15 would come to 114.
+pub fn rounded_down(x: F64) -> F64 {
+  nearest = x.round()
+  if nearest - x <= margin * x { nearest } else { x.floor() }
+}

@@ -13,3 +13,6 @@ test "any positive number stays positive, and in order with its neighbor" (bits:
   next = x.nextafter(F64.infinity())
   if x > 0.0 and x.is_finite() { expect 0.0 < rounded(x) <= rounded(next) }
 }
+
+expect [0.0, 0.9, 100.0 * 1.15, 114.99999, 1234567890123.25].map(rounded_down)
+  == [0.0, 0.0, 115.0, 114.0, 1234567890123.0]

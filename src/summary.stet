@@ -178,7 +178,16 @@ fn answer(found: Answer) -> Text {
   match found {
     :unknown => "Whether it's met is unknown, since no run was used."
     :none_met(missed) => "It was missed even at the lightest load, {miss(missed)}."
-    :between(met, missed) => "It was met up to {clients(met)}, and missed at {miss(missed)}."
+    :between(met, missed, estimate) => {
+      var text = "It was met up to {clients(met)}, and missed at {miss(missed)}."
+      if estimate is some(count) {
+        text.add(
+          "\n  A straight line between those two loads gives an estimate of {clients(count)}."
+        )
+      }
+
+      text
+    }
     :all_met(heaviest) => "It was met at every measured load, up to {clients(heaviest)}."
   }
 }

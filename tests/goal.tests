@@ -56,12 +56,13 @@ test "every load can meet the goal" {
 }
 
 test "the answer is between the last load that met the goal and the first that missed it" {
-  expect answer(long_ramp(), within(0.2)) == :between(100, miss(150, [:too_slow]))
-  expect answer(long_ramp(), within(0.086)) == :between(100, miss(150, [:too_slow]))
-  expect answer(long_ramp(), within(0.085)) == :between(75, miss(100, [:too_slow]))
+  expect answer(long_ramp(), within(0.2)) == :between(100, miss(150, [:too_slow]), 113)
+  expect answer(long_ramp(), within(0.086)) == :between(100, miss(150, [:too_slow]), 100)
+  expect answer(long_ramp(), within(0.085)) == :between(75, miss(100, [:too_slow]), 99)
   expect ending(long_ramp(), within(0.2)) == """
     Goal: a mean response time of at most 200 ms, with at most 1% of requests failing.
       It was met up to 100 clients, and missed at 150 clients, where responses were too slow.
+      A straight line between those two loads gives an estimate of 113 clients.
     """
 }
 
@@ -77,14 +78,15 @@ test "fast failures don't meet a goal" {
   runs = [steady(8, 700.0), failing(steady(16, 1000.0), 10.0), failing(steady(32, 5000.0), 4000.0)]
   expect examine(runs).levels.map(level => level.failed_share) == [0.0, 0.01, 0.8]
   expect examine(runs).levels[2].response_seconds == 0.0064
-  expect answer(runs, within(0.05)) == :between(16, miss(32, [:too_many_failed]))
-  expect answer(runs, allowing(0.012, 0.0)) == :between(8, miss(16, [:too_slow, :too_many_failed]))
+  expect answer(runs, within(0.05)) == :between(16, miss(32, [:too_many_failed]), none)
+  expect answer(runs, allowing(0.012, 0.0))
+    == :between(8, miss(16, [:too_slow, :too_many_failed]), none)
 }
 
 test "repeats are judged together, and the answer needs no curve" {
   runs = [steady(8, 400.0), steady(8, 800.0), steady(16, 900.0)]
   expect examine(runs).fit == :too_few_loads(2)
-  expect answer(runs, within(0.014)) == :between(8, miss(16, [:too_slow]))
+  expect answer(runs, within(0.014)) == :between(8, miss(16, [:too_slow]), 9)
 
   apart = Run {
     ..failing(steady(10, 1000.0), 500.0),
@@ -99,8 +101,8 @@ test "repeats are judged together, and the answer needs no curve" {
 test "a hang misses the goal, even beside a good repeat" {
   level = examine(base() + [hung(32)]).levels[3]
   expect level.response_seconds == 0.0162025316456 and level.failed_share == 0.0
-  expect answer(base() + [hung(32)], within(0.05)) == :between(16, miss(32, [:hang]))
-  expect answer(base() + [hung(64)], within(0.05)) == :between(32, miss(64, [:hang]))
+  expect answer(base() + [hung(32)], within(0.05)) == :between(16, miss(32, [:hang]), none)
+  expect answer(base() + [hung(64)], within(0.05)) == :between(32, miss(64, [:hang]), none)
 }
 
 test "every reason is printed, and the answer follows even a decline" {
@@ -112,7 +114,7 @@ test "every reason is printed, and the answer follows even a decline" {
 
 test "only the lightest miss counts" {
   runs = [steady(1, 100.0), steady(8, 200.0), steady(16, 1230.0), steady(32, 1975.0)]
-  expect answer(runs, within(0.02)) == :between(1, miss(8, [:too_slow]))
+  expect answer(runs, within(0.02)) == :between(1, miss(8, [:too_slow]), 3)
   expect answer(runs[1..], within(0.02)) == :none_met(miss(8, [:too_slow]))
 }
 
@@ -133,4 +135,30 @@ test "no goal lets every request fail" {
   laxest = allowing(F64.max_value(), 1.0 - F64.epsilon())
   expect answer([failing(steady(8, 700.0), 700.0)], laxest)
     == :none_met(miss(8, [:too_many_failed]))
+}
+
+// A run with no pause, whose throughput is just what its response time requires.
+fn taking(clients: Int, response_seconds: F64) -> Run {
+  Run { ..steady(clients, F64(clients) / response_seconds), response_seconds }
+}
+
+test "an estimate is what whole numbers give, even where the line lands on one" {
+  fast = each(15, 100, 1001)
+  rise = each(2, 10, 200)
+  runs = [taking(100, F64(fast) / 1000.0), taking(200, F64(fast + rise) / 1000.0)]
+  for ms in 0..rise {
+    expect answer(runs, within(F64(fast + ms) / 1000.0))
+      == :between(100, miss(200, [:too_slow]), 100 + 100 * ms / rise)
+  }
+}
+
+test "an estimate never reaches the load that missed, however narrowly it did" {
+  (met, missed) = each((1, 2), (100, 200), (1 << 59, (1 << 59) + 3))
+  expect answer([taking(met, 1.0), taking(missed, 9.0)], within(8.99999999999))
+    == :between(met, miss(missed, [:too_slow]), missed - 1)
+}
+
+test "nor is it below a load whose response time was rounded up past the goal" {
+  expect answer([taking(100, 2.0 / 3.0), taking(200, 1.0)], within(2.0 / 3.0))
+    == :between(100, miss(200, [:too_slow]), 100)
 }
