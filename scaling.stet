@@ -50,6 +50,7 @@ pub type FailureLimit = goals.FailureLimit
 pub type Answer = goals.Answer
 pub type Miss = goals.Miss
 pub type Reason = goals.Reason
+pub type ExtrapolatedBound = goals.ExtrapolatedBound
 
 pub data Options {
   // How far apart two numbers that should be equal may be, as a fraction.
@@ -318,7 +319,7 @@ pub fn examine(runs: [Run], options: Options = Options {}) -> Report {
     and cap is some(lowest)
     and caps.is_exceeded(lowest, peak, options.tolerance)
 
-  answer = options.goal.map(goal => goals.answer(goal, levels))
+  answer = options.goal.map(goal => goals.answer(goal, levels, cap, pause_seconds))
 
   curve: Curve? = if fit is :fitted(fitted, _) { fitted } else { none }
   findings = runs.map(run => {

@@ -1,7 +1,10 @@
 // Says how many clients can be served within a goal. It reads the levels, and needs no curve.
 
+import ./cap { Cap }
 import ./levels { Level }
 import ./rounding { rounded, rounded_down }
+
+const largest_bound = 1_000_000_000_000_000_000
 
 pub type ResponseLimit = F64 where it > 0.0 and it.is_finite()
 pub type FailureLimit = F64 where 0.0 <= it < 1.0
@@ -19,6 +22,9 @@ pub type Reason = too_slow | too_many_failed | hang
 // The lightest load that missed the goal, and every reason, in the order above.
 pub data Miss { clients: Int, reasons: List<Reason> }
 
+// The load beyond which the goal can't be expected to hold, since this resource would be full.
+pub data ExtrapolatedBound { clients: Int, resource: Text }
+
 pub type Answer =
   // No run was used.
   | unknown
@@ -27,13 +33,14 @@ pub type Answer =
   // Every load up to `met` met the goal, and the next one missed it. There's an estimate if that
   // one was only too slow. It's a guess, from `met` to just below the load that missed.
   | between(met: Int, missed: Miss, estimate: Int?)
-  | all_met(heaviest: Int)
+  // There's a bound if the report has a cap and a pause, unless it would be above 1e18.
+  | all_met(heaviest: Int, bound: ExtrapolatedBound?)
 
 // The levels go from the lightest to the heaviest.
-pub fn answer(goal: Goal, levels: [Level]) -> Answer {
+pub fn answer(goal: Goal, levels: [Level], cap: Cap?, pause_seconds: F64?) -> Answer {
   heaviest = levels.last() else return :unknown
   at = levels.find_where(level => not reasons_to_miss(level, goal).is_empty())
-    else return :all_met(heaviest.clients)
+    else return :all_met(heaviest.clients, bound(heaviest.clients, goal, cap, pause_seconds))
   missed = Miss { clients: levels[at].clients, reasons: reasons_to_miss(levels[at], goal) }
   if at == 0 { return :none_met(missed) }
   met = levels[at - 1]
@@ -66,4 +73,14 @@ fn estimate(met: Level, missed: Level, goal: Goal) -> Int {
   gap = missed.clients - met.clients
   extra = F64(gap) * ((goal.response_seconds - fast) / (slow - fast))
   met.clients + rounded_down(extra).to_int_clamped(0, gap - 1)
+}
+
+// This is Little's law, for the cap's throughput and the goal's response time.
+fn bound(heaviest: Int, goal: Goal, cap: Cap?, pause_seconds: F64?) -> ExtrapolatedBound? {
+  lowest = try cap
+  pause = try pause_seconds
+  allowed = try rounded_down(lowest.ceiling * (goal.response_seconds + pause)).to_int()
+  clients = max(allowed, heaviest)
+  if clients > largest_bound { return none }
+  ExtrapolatedBound { clients, resource: lowest.resource }
 }

@@ -188,7 +188,16 @@ fn answer(found: Answer) -> Text {
 
       text
     }
-    :all_met(heaviest) => "It was met at every measured load, up to {clients(heaviest)}."
+    :all_met(heaviest, bound) => {
+      var text = "It was met at every measured load, up to {clients(heaviest)}."
+      if bound is some(most) {
+        text.add(
+          "\n  By extrapolation from what {name(most.resource)} allows, it can't be expected to hold beyond {clients(most.clients)}."
+        )
+      }
+
+      text
+    }
   }
 }
 

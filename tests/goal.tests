@@ -1,6 +1,8 @@
 // Tries goals, and the answers that they get.
 
-import scaling { Answer, FailureLimit, Goal, Miss, Options, Reason, ResponseLimit, Run, examine }
+import scaling {
+  Answer, ExtrapolatedBound, FailureLimit, Goal, Miss, Options, Reason, ResponseLimit, Run, examine,
+}
 
 import ../src/samples { failing, hung, long_ramp, short_ramp, steady, using }
 
@@ -15,6 +17,10 @@ fn answer(runs: [Run], options: Options) -> Answer {
 }
 
 fn miss(clients: Int, reasons: [Reason]) -> Miss { Miss { clients, reasons } }
+
+fn bound(clients: Int, resource: Str) -> ExtrapolatedBound {
+  ExtrapolatedBound { clients, resource }
+}
 
 // The printed report's last section.
 fn ending(runs: [Run], options: Options) -> Text {
@@ -46,12 +52,13 @@ test "the answer is unknown if no run was used" {
     """
 }
 
-test "every load can meet the goal" {
-  expect answer(short_ramp(), within(0.2)) == :all_met(75)
+test "if every load meets the goal, the cap bounds it, and that's labeled as extrapolation" {
+  expect answer(short_ramp(), within(0.2)) == :all_met(75, bound(120, "db"))
   expect examine(short_ramp(), within(0.2)).peak_overshoots
   expect ending(short_ramp(), within(0.2)) == """
     Goal: a mean response time of at most 200 ms, with at most 1% of requests failing.
       It was met at every measured load, up to 75 clients.
+      By extrapolation from what db allows, it can't be expected to hold beyond 120 clients.
     """
 }
 
@@ -121,12 +128,12 @@ test "only the lightest miss counts" {
 test "an excluded run misses no goal" {
   var runs = base()
   runs[1] = each(Run { ..runs[1], response_seconds: 0.04 }, Run { ..hung(8), in_progress: 0.0 })
-  expect answer(runs, within(0.02)) == :all_met(32)
+  expect answer(runs, within(0.02)) == :all_met(32, none)
 }
 
 test "a number that equals the goal meets it, even if it was rounded up" {
   runs = [failing(steady(2, 3.0), 2.0)]
-  expect answer(runs, allowing(2.0 / 3.0, 2.0 / 3.0)) == :all_met(2)
+  expect answer(runs, allowing(2.0 / 3.0, 2.0 / 3.0)) == :all_met(2, none)
   expect answer(runs, allowing(0.666666666666, 0.666666666666))
     == :none_met(miss(2, [:too_slow, :too_many_failed]))
 }
@@ -161,4 +168,48 @@ test "an estimate never reaches the load that missed, however narrowly it did" {
 test "nor is it below a load whose response time was rounded up past the goal" {
   expect answer([taking(100, 2.0 / 3.0), taking(200, 1.0)], within(2.0 / 3.0))
     == :between(100, miss(200, [:too_slow]), 100)
+}
+
+test "a bound needs a pause and a cap" {
+  expect answer(short_ramp(), Options { ..within(0.2), allows_mixed_pauses: true })
+    == :all_met(75, none)
+  bare = short_ramp().map(run => using(run, []))
+  expect answer(bare, within(0.2)) == :all_met(75, none)
+  expect ending(bare, within(0.2)).ends_with("up to 75 clients.")
+}
+
+test "a decline doesn't rule a bound out" {
+  runs = [
+    steady(1, 100.0),
+    steady(8, 609.0),
+    steady(32, 1129.0),
+    using(steady(128, 810.0), [("cpu", 0.99)]),
+  ]
+  expect answer(runs, within(0.2)) == :all_met(128, bound(163, "cpu"))
+}
+
+test "a bound is never below the heaviest load, and is labeled even there" {
+  run = using(Run { ..steady(100, 96.0), response_seconds: 1.0 }, [("db", 1.0), ("cache", 1.0)])
+  expect answer([run], within(1.0)) == :all_met(100, bound(100, "cache"))
+  expect ending([using(run, [("a\nb", 1.0)])], within(1.0)).lines()[2..] == [
+    "  By extrapolation from what a\u{fffd}b allows, it can't be expected to hold beyond 100 clients.",
+  ]
+}
+
+test "rounding errors don't take a client off a bound" {
+  expect answer([using(steady(1, 100.0), [("db", 1.0)])], within(1.15))
+    == :all_met(1, bound(115, "db"))
+  expect answer([using(steady(1, 100.0), [("db", 0.3)])], within(0.3))
+    == :all_met(1, bound(100, "db"))
+}
+
+test "a bound above 1e18 is left out" {
+  runs = [using(steady(1, 100.0), [("db", 1.0)])]
+  expect answer(runs, within(1e16)) == :all_met(1, bound(1_000_000_000_000_000_000, "db"))
+  expect answer(runs, within(each(1.000001e16, 1e30, F64.max_value()))) == :all_met(1, none)
+
+  // The cap allows less than that here, but the heaviest load is more.
+  clients = 1_000_000_000_000_000_001
+  huge = using(Run { ..steady(clients, 0.96e18), response_seconds: 1.0 }, [("db", 1.0)])
+  expect answer([huge], within(1.0)) == :all_met(clients, none)
 }
