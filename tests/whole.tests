@@ -1,6 +1,6 @@
 // Tries the package as a user sees it, on systems whose truth is known and on hostile numbers.
 
-import scaling { Doubt, Options, Report, Run, Usage, examine }
+import scaling { Doubt, Goal, Miss, Options, Reason, Report, Run, Usage, examine }
 
 import ../src/rounding { rounded }
 import ../src/samples { pausing, steady, using }
@@ -189,8 +189,67 @@ test "extra failures don't move the curve" (sketches: List<Sketch>, extra: u8) {
   expect examine(padded).fit == examine(runs).fit
 }
 
+// The sketches' response times go from 4 ms to 32 s, so these goals get every kind of answer.
+fn any_goal() -> Goal {
+  Goal { response_seconds: each(0.0625, 0.5, 64.0), failed_share: each(0.0, 0.5, 0.999) }
+}
+
+test "giving a goal changes nothing else in the report" (sketches: List<Sketch>) {
+  runs = sketches.map(sketch => sketch.run())
+  report = examine(runs, Options { goal: any_goal() })
+  plain = examine(runs)
+  expect "{report}".starts_with("{plain}\n\nGoal: ")
+
+  // A finding's run may hold a NaN, which doesn't equal itself, so those are compared as text.
+  expect "{report.findings}" == "{plain.findings}"
+  expect Report { ..report, findings: [], goal: none, answer: none }
+    == Report { ..plain, findings: [] }
+}
+
+// Judges each load from its runs' totals, without the report's levels.
+fn misses_of(runs: [Run], goal: Goal) -> List<Miss> {
+  [1, 2, 4, 8, 16, 32].filter_map(clients => {
+    repeats = runs.filter(run => run.clients == clients)
+    requests = repeats.sum(run => run.requests_per_second)
+    seconds = repeats.sum(run => run.requests_per_second * run.response_seconds)
+    failures = repeats.sum(run => run.failures_per_second)
+
+    var reasons = List<Reason>()
+    if seconds - goal.response_seconds * requests > 1e-6 { reasons.push(:too_slow) }
+    if failures - goal.failed_share * requests > 1e-9 { reasons.push(:too_many_failed) }
+    if repeats.any(run => run.requests_per_second == 0.0) { reasons.push(:hang) }
+    if reasons.is_empty() { none } else { Miss { clients, reasons } }
+  })
+}
+
+test "the answer stops short of the lightest load whose runs missed the goal" (
+  sketches: List<Sketch>,
+) {
+  goal = any_goal()
+  report = examine(sketches.map(sketch => sketch.run()), Options { goal })
+  loads = used_runs(report).map(run => run.clients)
+  first = misses_of(used_runs(report), goal).first()
+  match try report.answer {
+    :unknown => expect loads.is_empty()
+    :none_met(missed) => expect missed == first and missed.clients == loads.min()
+    :between(met, missed, estimate) => {
+      expect missed == first and met == loads.filter(load => load < missed.clients).max()
+      expect (estimate is not none) == (missed.reasons == [:too_slow])
+      if estimate is some(count) { expect met <= count < missed.clients }
+    }
+    :all_met(heaviest, _) => expect first is none and heaviest == loads.max()
+  }
+}
+
 fn expect_finite(runs: [Run]) {
-  report = examine(runs)
+  goal = each<Goal?>(
+    none,
+    Goal { response_seconds: 5e-324, failed_share: 0.0 },
+    Goal { response_seconds: 2.0, failed_share: 1.0 - F64.epsilon() },
+    Goal { response_seconds: F64.max_value() },
+  )
+
+  report = examine(runs, Options { goal })
   text = "{report.levels} {report.bottleneck} {report.fit} {report}"
   expect report.findings.size == runs.size
   expect not text.contains("NaN") and not text.contains("Infinity")
