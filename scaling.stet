@@ -19,7 +19,8 @@ import ./src/rules {
   can_be_true, fits_pause, is_prevailing, is_bottleneck_of, was_measured, has_sound_utilizations,
   has_demands_of, has_neighbor_reaching, is_peak_of, is_before, is_best, is_fall,
   is_from_best_to_heaviest, stays_down, is_true_of, is_within, is_rounded_from, mean_successes,
-  is_sound_hang, is_still_low, is_after, rise_of, are_passed_over,
+  is_sound_hang, is_still_low, is_after, rise_of, are_passed_over, has_service_of, is_cap_of,
+  promises_more,
 }
 import ./src/run as input
 import ./src/summary
@@ -170,6 +171,11 @@ pub fn examine(runs: [Run], options: Options = Options {}) -> Report {
     has_demands_of(level, usable.filter(run => run.clients == level.clients))
   }
 
+  // So do its response time, its failed share and whether it has a hang.
+  claim every level in result.levels {
+    has_service_of(level, usable.filter(run => run.clients == level.clients))
+  }
+
   // A hang is never lost, and a load at which nothing finished has no useful throughput.
   claim every finding in result.findings {
     if is_sound_hang(finding.run, options.tolerance) { finding.verdict is :used(_) }
@@ -272,6 +278,14 @@ pub fn examine(runs: [Run], options: Options = Options {}) -> Report {
   claim every i in 1..result.passed_over.size {
     result.passed_over[i - 1].demand.resource < result.passed_over[i].demand.resource
   }
+
+  // The peak overshoots exactly when there's no decline, and it's beyond the tolerance of the cap.
+  claim is_cap_of(result.cap, result.levels)
+  claim result.peak_overshoots
+    == (result.decline is none
+      and result.fit is :fitted(_, peak)
+      and result.cap is some(lowest)
+      and promises_more(peak, (1.0 + options.tolerance) * lowest.ceiling))
 
   pause_seconds = required_pause(runs, options)
   used = runs.filter(run => reasons_to_exclude(run, pause_seconds, options.tolerance).is_empty())

@@ -3,21 +3,34 @@
 import ./audit { Tolerance }
 import ./levels { Level }
 import ./peak { Peak }
+import ./rules { is_cap_of, is_lowest_of }
 
 // The lowest ceiling at the heaviest load. Unlike the limiting resource, it needn't be saturated.
 pub data Cap { resource: Text, ceiling: F64 }
 
 // The levels go from the lightest to the heaviest. A tie goes to the first resource by name.
 pub fn find(levels: [Level]) -> Cap? {
+  claim is_cap_of(result, levels)
+
   heaviest = try levels.last()
   var lowest: Cap? = none
-  for demand in heaviest.demands {
+  for at, demand in heaviest.demands {
+    invariant if lowest is some(so_far) {
+      is_lowest_of(so_far, heaviest.demands[..at])
+    } else {
+      heaviest.demands[..at].all(done => done.ceiling is none)
+    }
+
     ceiling = demand.ceiling else continue
-    if lowest is some(earlier) and earlier.ceiling <= ceiling { continue }
+    if lowest is some(earlier) and not is_lower(ceiling, demand.resource, earlier) { continue }
     lowest = Cap { resource: demand.resource, ceiling }
   }
 
   lowest
+}
+
+fn is_lower(ceiling: F64, resource: Str, other: Cap) -> Bool {
+  ceiling < other.ceiling or (ceiling == other.ceiling and resource < other.resource)
 }
 
 // Says whether a peak's throughput is above the cap by more than the tolerance.

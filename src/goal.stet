@@ -3,6 +3,7 @@
 import ./cap { Cap }
 import ./levels { Level }
 import ./rounding { rounded, rounded_down }
+import ./rules { are_well_formed }
 
 const largest_bound = 1_000_000_000_000_000_000
 
@@ -38,6 +39,8 @@ pub type Answer =
 
 // The levels go from the lightest to the heaviest.
 pub fn answer(goal: Goal, levels: [Level], cap: Cap?, pause_seconds: F64?) -> Answer {
+  proved require are_well_formed(levels), levels.all(level => level.clients >= 1)
+
   heaviest = levels.last() else return :unknown
   at = levels.find_where(level => not reasons_to_miss(level, goal).is_empty())
     else return :all_met(heaviest.clients, bound(heaviest.clients, goal, cap, pause_seconds))
@@ -68,6 +71,8 @@ fn is_over(number: F64, limit: F64) -> Bool { number > limit and number != round
 
 // Returns the load at which a straight line between two levels' response times reaches the goal.
 fn estimate(met: Level, missed: Level, goal: Goal) -> Int {
+  proved require 1 <= met.clients < missed.clients
+
   fast = met.response_seconds else panic("a level that meets a goal has timed some successes")
   slow = missed.response_seconds else panic("a level that's too slow has a response time")
   gap = missed.clients - met.clients

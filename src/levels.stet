@@ -8,7 +8,8 @@ import ./rounding { rounded }
 import ./rules {
   are_demands_of, has_sound_utilizations, has_demands_of, is_demand_of, measuring, usage_in,
   utilization_in, busy_in, has_distinct_resources, are_well_formed, has_possible_failures,
-  is_rounded_from, mean_successes,
+  is_rounded_from, mean_successes, has_service_of, is_response_of, is_failed_share_of,
+  timed_by_response, weighted_response,
 }
 import ./run { Run, Usage }
 
@@ -80,6 +81,10 @@ pub fn levels_of(runs: [Run]) -> List<Level> {
     }
   }
 
+  claim every level in result {
+    has_service_of(level, runs.filter(run => run.clients == level.clients))
+  }
+
   repeats = runs.group_by(run => run.clients)
   prove every clients, group in repeats {
     identical(group, runs.filter(run => run.clients == clients))
@@ -103,6 +108,7 @@ pub fn levels_of(runs: [Run]) -> List<Level> {
 
 fn level_of(clients: Int, repeats: [Run]) -> Level {
   claim result.clients == clients
+  claim has_service_of(result, repeats)
   claim if repeats.all(has_distinct_resources) { has_demands_of(result, repeats) }
   claim is_rounded_from(result.useful_throughput, mean_successes(repeats))
   claim if repeats.size > 0 and repeats.all(has_possible_failures) {
@@ -123,11 +129,15 @@ fn level_of(clients: Int, repeats: [Run]) -> Level {
 }
 
 fn response_seconds_of(repeats: [Run]) -> F64? {
+  claim is_response_of(result, repeats) by { response_totals_agree(repeats) }
+
   covered = repeats.sum(run => run.response_rate())
   quotient(repeats.sum(run => run.responding()), covered).map(rounded)
 }
 
 fn failed_share_of(repeats: [Run]) -> F64? {
+  claim is_failed_share_of(result, repeats)
+
   finished = repeats.sum(run => run.requests_per_second)
   quotient(repeats.sum(run => run.failures_per_second), finished).map(rounded)
 }

@@ -3,6 +3,7 @@
 
 import ./audit { Field, Inconsistency, Mismatch }
 import ./bottleneck { Bottleneck, Reading }
+import ./cap { Cap }
 import ./curve { Curve }
 import ./levels { Demand, Level }
 import ./peak { Decline, Measured, Peak, Point }
@@ -111,7 +112,7 @@ spec fn waiting_clients(run: Run) -> F64 {
 }
 
 // The requests per second that the response time covers.
-spec fn timed_by_response(run: Run) -> F64 {
+pub spec fn timed_by_response(run: Run) -> F64 {
   rate = run.requests_per_second
   if run.failure_seconds is none { rate } else { rate - run.failures_per_second }
 }
@@ -291,6 +292,37 @@ pub spec fn mean_successes(runs: [Run]) -> F64 {
 
 pub spec fn has_possible_failures(run: Run) -> Bool {
   0.0 <= run.failures_per_second <= run.requests_per_second <= 1e18
+}
+
+// Says whether a level has the response time, the failed share and the hangs of just these runs.
+pub spec fn has_service_of(level: Level, repeats: [Run]) -> Bool {
+  opaque
+  is_response_of(level.response_seconds, repeats)
+    and is_failed_share_of(level.failed_share, repeats)
+    and level.has_hang == repeats.any(run => run.requests_per_second == 0.0)
+}
+
+pub spec fn is_response_of(seconds: F64?, runs: [Run]) -> Bool {
+  is_rounded_if_finite(
+    seconds,
+    runs.sum(run => weighted_response(run)) / runs.sum(run => timed_by_response(run)),
+  )
+}
+
+pub spec fn weighted_response(run: Run) -> F64 {
+  timed = timed_by_response(run)
+  if timed == 0.0 { 0.0 } else { timed * run.response_seconds }
+}
+
+pub spec fn is_failed_share_of(share: F64?, runs: [Run]) -> Bool {
+  is_rounded_if_finite(
+    share,
+    runs.sum(run => run.failures_per_second) / runs.sum(run => run.requests_per_second),
+  )
+}
+
+spec fn is_rounded_if_finite(found: F64?, x: F64) -> Bool {
+  if found is some(short) { x.is_finite() and is_rounded_from(short, x) } else { not x.is_finite() }
 }
 
 // Says whether a level counts just these runs, and has their demand for each resource they
@@ -478,5 +510,30 @@ pub spec fn was_measured(reading: Reading, runs: [Run]) -> Bool {
   any run in runs {
     run.clients == reading.clients
       and run.resources.any(usage => usage.resource == reading.demand.resource)
+  }
+}
+
+// The cap is the lowest ceiling of the last level, and the first by name in a tie.
+pub spec fn is_cap_of(found: Cap?, levels: [Level]) -> Bool {
+  opaque
+  heaviest = levels.last() else return found is none
+  cap = found else return heaviest.demands.all(demand => demand.ceiling is none)
+  is_lowest_of(cap, heaviest.demands)
+}
+
+pub spec fn is_lowest_of(cap: Cap, demands: [Demand]) -> Bool {
+  demands.any(demand => demand.resource == cap.resource and identical(demand.ceiling, cap.ceiling))
+    and not any demand in demands {
+      demand.ceiling is some(ceiling)
+        and (ceiling < cap.ceiling or (ceiling == cap.ceiling and demand.resource < cap.resource))
+    }
+}
+
+// Says whether there's a peak, and it has more useful throughput than this.
+pub spec fn promises_more(peak: Peak, throughput: F64) -> Bool {
+  match peak {
+    :confirmed(at) | :unconfirmed(at) | :extrapolated(at) => at.useful_throughput > throughput
+    :measured(best) => best.useful_throughput > throughput
+    :absent => false
   }
 }

@@ -127,3 +127,10 @@ proof fn hangs_have_no_successes(runs: [Run]) {
 
   if runs.size > 0 { hangs_have_no_successes(runs[..runs.size - 1]) }
 }
+
+proof fn response_totals_agree(runs: [Run]) {
+  claim identical(runs.sum(run => run.response_rate()), runs.sum(run => timed_by_response(run)))
+  claim identical(runs.sum(run => run.responding()), runs.sum(run => weighted_response(run)))
+
+  if runs.size > 0 { response_totals_agree(runs[..runs.size - 1]) }
+}
