@@ -20,7 +20,7 @@ import ./src/rules {
   has_demands_of, has_neighbor_reaching, is_peak_of, is_before, is_best, is_fall,
   is_from_best_to_heaviest, stays_down, is_true_of, is_within, is_rounded_from, mean_successes,
   is_sound_hang, is_still_low, is_after, rise_of, are_passed_over, has_service_of, is_cap_of,
-  promises_more,
+  promises_more, is_answer_of, misses, reaches,
 }
 import ./src/run as input
 import ./src/summary
@@ -287,7 +287,38 @@ pub fn examine(runs: [Run], options: Options = Options {}) -> Report {
       and result.cap is some(lowest)
       and promises_more(peak, (1.0 + options.tolerance) * lowest.ceiling))
 
-  pause_seconds = required_pause(runs, options)
+  // A goal gets the answer that the levels, the cap and the pause give, and there's none without
+  // one.
+  claim identical(result.goal, options.goal) and (result.answer is none) == (options.goal is none)
+  claim if options.goal is some(goal) and result.answer is some(found) {
+    is_answer_of(found, goal, result.levels, result.cap, result.pause_seconds)
+  }
+
+  // It's never met, estimated or bounded at or beyond a load that missed it, or a run that hung.
+  claim if options.goal is some(goal) and result.answer is some(found) {
+    every level in result.levels {
+      if misses(level, goal) { not reaches(found, level.clients) }
+    }
+  }
+
+  claim if result.answer is some(found) {
+    every run in usable {
+      if run.requests_per_second == 0.0 { not reaches(found, run.clients) }
+    }
+  } by {
+    loads.hangs_are_marked(result.levels, usable)
+  }
+
+  // Only a bound, which is labeled as extrapolation, goes beyond the loads that were measured.
+  claim if result.answer is some(found) {
+    every load: Int {
+      if reaches(found, load) and result.levels.all(level => level.clients < load) {
+        found is :all_met(heaviest, some(_)) and heaviest < load
+      }
+    }
+  }
+
+  pause_seconds = required_pause(runs, options.allows_mixed_pauses, options.tolerance)
   used = runs.filter(run => reasons_to_exclude(run, pause_seconds, options.tolerance).is_empty())
   prove identical(
     used,
@@ -377,20 +408,27 @@ pub fn examine(runs: [Run], options: Options = Options {}) -> Report {
   }
 }
 
-fn required_pause(runs: [Run], options: Options) -> F64? {
-  spec voters = runs.filter(run => can_be_true(run, options.tolerance))
-  claim (result is none) == (options.allows_mixed_pauses or voters.size == 0)
-  claim if result is some(pause) { is_prevailing(pause, voters, options.tolerance) }
+// Giving a goal changes nothing else in the report.
+pub proof fn goal_changes_nothing_else(runs: [Run], options: Options) {
+  claim if examine(runs, options) returns given {
+    if examine(runs, Options { ..options, goal: none }) returns plain {
+      identical(Report { ..given, goal: none, answer: none }, plain)
+    }
+  }
+}
+
+fn required_pause(runs: [Run], allows_mixed_pauses: Bool, tolerance: Tolerance) -> F64? {
+  spec voters = runs.filter(run => can_be_true(run, tolerance))
+  claim (result is none) == (allows_mixed_pauses or voters.size == 0)
+  claim if result is some(pause) { is_prevailing(pause, voters, tolerance) }
   claim if voters.size > 0 {
-    runs.any(
-      run => can_be_true(run, options.tolerance) and is_comparable(run, result, options.tolerance)
-    )
+    runs.any(run => can_be_true(run, tolerance) and is_comparable(run, result, tolerance))
   }
 
-  if options.allows_mixed_pauses { return none }
-  consistent = runs.filter(run => audit.inconsistencies(run, options.tolerance).is_empty())
+  if allows_mixed_pauses { return none }
+  consistent = runs.filter(run => audit.inconsistencies(run, tolerance).is_empty())
   prove identical(consistent, voters)
-  pauses.prevailing(consistent, options.tolerance)
+  pauses.prevailing(consistent, tolerance)
 }
 
 fn reasons_to_exclude(run: Run, pause_seconds: F64?, tolerance: Tolerance) -> List<Inconsistency> {

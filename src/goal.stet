@@ -3,7 +3,9 @@
 import ./cap { Cap }
 import ./levels { Level }
 import ./rounding { rounded, rounded_down }
-import ./rules { are_well_formed }
+import ./rules {
+  are_reasons_of, are_well_formed, is_answer_of, is_bound_of, is_estimate_of, misses, reaches,
+}
 
 const largest_bound = 1_000_000_000_000_000_000
 
@@ -41,6 +43,17 @@ pub type Answer =
 pub fn answer(goal: Goal, levels: [Level], cap: Cap?, pause_seconds: F64?) -> Answer {
   proved require are_well_formed(levels), levels.all(level => level.clients >= 1)
 
+  claim is_answer_of(result, goal, levels, cap, pause_seconds)
+  claim every level in levels {
+    if misses(level, goal) { not reaches(result, level.clients) }
+  }
+
+  claim every load: Int {
+    if reaches(result, load) and levels.all(level => level.clients < load) {
+      result is :all_met(heaviest, some(_)) and heaviest < load
+    }
+  }
+
   heaviest = levels.last() else return :unknown
   at = levels.find_where(level => not reasons_to_miss(level, goal).is_empty())
     else return :all_met(heaviest.clients, bound(heaviest.clients, goal, cap, pause_seconds))
@@ -52,6 +65,8 @@ pub fn answer(goal: Goal, levels: [Level], cap: Cap?, pause_seconds: F64?) -> An
 }
 
 fn reasons_to_miss(level: Level, goal: Goal) -> List<Reason> {
+  claim are_reasons_of(result, level, goal)
+
   var found = List<Reason>()
   if level.response_seconds is some(seconds) and is_over(seconds, goal.response_seconds) {
     found.push(:too_slow)
@@ -73,6 +88,8 @@ fn is_over(number: F64, limit: F64) -> Bool { number > limit and number != round
 fn estimate(met: Level, missed: Level, goal: Goal) -> Int {
   proved require 1 <= met.clients < missed.clients
 
+  claim met.clients <= result < missed.clients and is_estimate_of(result, met, missed, goal)
+
   fast = met.response_seconds else panic("a level that meets a goal has timed some successes")
   slow = missed.response_seconds else panic("a level that's too slow has a response time")
   gap = missed.clients - met.clients
@@ -82,6 +99,8 @@ fn estimate(met: Level, missed: Level, goal: Goal) -> Int {
 
 // This is Little's law, for the cap's throughput and the goal's response time.
 fn bound(heaviest: Int, goal: Goal, cap: Cap?, pause_seconds: F64?) -> ExtrapolatedBound? {
+  claim is_bound_of(result, heaviest, goal, cap, pause_seconds)
+
   lowest = try cap
   pause = try pause_seconds
   allowed = try rounded_down(lowest.ceiling * (goal.response_seconds + pause)).to_int()

@@ -5,6 +5,7 @@ import ./audit { Field, Inconsistency, Mismatch }
 import ./bottleneck { Bottleneck, Reading }
 import ./cap { Cap }
 import ./curve { Curve }
+import ./goal { Answer, ExtrapolatedBound, Goal, Miss, Reason }
 import ./levels { Demand, Level }
 import ./peak { Decline, Measured, Peak, Point }
 import ./run { Run, Usage }
@@ -535,5 +536,117 @@ pub spec fn promises_more(peak: Peak, throughput: F64) -> Bool {
     :confirmed(at) | :unconfirmed(at) | :extrapolated(at) => at.useful_throughput > throughput
     :measured(best) => best.useful_throughput > throughput
     :absent => false
+  }
+}
+
+// Says whether a reason is true of a level, even if only by rounding beyond the eleventh digit.
+spec fn may_miss_for(reason: Reason, level: Level, goal: Goal) -> Bool {
+  match reason {
+    :too_slow => level.response_seconds is some(seconds) and seconds > goal.response_seconds
+    :too_many_failed => level.failed_share is some(share) and share > goal.failed_share
+    :hang => level.has_hang
+  }
+}
+
+// Says whether it's true by more than that.
+spec fn must_miss_for(reason: Reason, level: Level, goal: Goal) -> Bool {
+  match reason {
+    :too_slow =>
+      level.response_seconds is some(seconds) and is_clearly_over(seconds, goal.response_seconds)
+    :too_many_failed => level.failed_share is some(share)
+      and (share == 1.0 or is_clearly_over(share, goal.failed_share))
+    :hang => level.has_hang
+  }
+}
+
+spec fn is_clearly_over(number: F64, limit: F64) -> Bool {
+  number > limit and not is_rounded_from(number, limit)
+}
+
+pub spec fn misses(level: Level, goal: Goal) -> Bool {
+  must_miss_for(:too_slow, level, goal)
+    or must_miss_for(:too_many_failed, level, goal)
+    or must_miss_for(:hang, level, goal)
+}
+
+pub spec fn are_reasons_of(reasons: [Reason], level: Level, goal: Goal) -> Bool {
+  reasons.all(reason => may_miss_for(reason, level, goal)) and every reason: Reason {
+    if must_miss_for(reason, level, goal) { reasons.has(reason) }
+  }
+}
+
+// Says whether a level missed the goal for just these reasons, and no lighter one missed it.
+spec fn is_first_miss(missed: Miss, levels: [Level], goal: Goal) -> Bool {
+  missed.reasons.size > 0
+    and levels.any(
+      level => level.clients == missed.clients and are_reasons_of(missed.reasons, level, goal)
+    )
+    and levels.all(level => level.clients >= missed.clients or not misses(level, goal))
+}
+
+pub spec fn is_answer_of(
+  answer: Answer,
+  goal: Goal,
+  levels: [Level],
+  cap: Cap?,
+  pause: F64?,
+) -> Bool {
+  opaque
+  match answer {
+    :unknown => levels.size == 0
+    :none_met(missed) =>
+      is_first_miss(missed, levels, goal) and levels.first()?.clients == missed.clients
+    :between(met, missed, estimate) => is_first_miss(missed, levels, goal)
+      and (estimate is not none) == missed.reasons.all(reason => reason is :too_slow)
+      and any i in 1..levels.size {
+        levels[i - 1].clients == met
+          and levels[i].clients == missed.clients
+          and if estimate is some(load) { is_estimate_of(load, levels[i - 1], levels[i], goal) }
+      }
+    :all_met(heaviest, bound) => levels.all(level => not misses(level, goal))
+      and levels.last()?.clients == heaviest
+      and is_bound_of(bound, heaviest, goal, cap, pause)
+  }
+}
+
+pub spec fn is_estimate_of(load: Int, met: Level, missed: Level, goal: Goal) -> Bool {
+  opaque
+  fast = met.response_seconds else return false
+  slow = missed.response_seconds else return false
+  if not (1 <= met.clients <= load < missed.clients) { return false }
+  gap = missed.clients - met.clients
+  extra = whole_part(F64(gap) * ((goal.response_seconds - fast) / (slow - fast)))
+  load == met.clients + extra.to_int_clamped(0, gap - 1)
+}
+
+pub spec fn is_bound_of(
+  found: ExtrapolatedBound?,
+  heaviest: Int,
+  goal: Goal,
+  cap: Cap?,
+  pause: F64?,
+) -> Bool {
+  opaque
+  lowest = cap else return found is none
+  seconds = pause else return found is none
+  allowed = whole_part(lowest.ceiling * (goal.response_seconds + seconds)).to_int()
+    else return found is none
+  if max(allowed, heaviest) > 1_000_000_000_000_000_000 { return found is none }
+  found is some(bound)
+    and bound.clients == max(allowed, heaviest)
+    and bound.resource == lowest.resource
+}
+
+// A number that's short of a whole one only beyond its eleventh digit counts as that one.
+spec fn whole_part(x: F64) -> F64 {
+  if x.round() - x <= 1e-11 * x { x.round() } else { x.floor() }
+}
+
+// Says whether an answer has the goal as met, estimated or bounded at or beyond a load.
+pub spec fn reaches(answer: Answer, load: Int) -> Bool {
+  match answer {
+    :unknown | :none_met(_) => false
+    :between(met, _, estimate) => met >= load or (estimate is some(clients) and clients >= load)
+    :all_met(heaviest, bound) => heaviest >= load or (bound is some(most) and most.clients >= load)
   }
 }

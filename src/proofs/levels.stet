@@ -134,3 +134,17 @@ proof fn response_totals_agree(runs: [Run]) {
 
   if runs.size > 0 { response_totals_agree(runs[..runs.size - 1]) }
 }
+
+// Each hang is at a level that says so.
+pub proof fn hangs_are_marked(levels: [Level], runs: [Run]) {
+  require every run in runs { levels.any(level => level.clients == run.clients) }
+  require every level in levels {
+    has_service_of(level, runs.filter(run => run.clients == level.clients))
+  }
+
+  claim every run in runs {
+    if run.requests_per_second == 0.0 {
+      levels.any(level => level.clients == run.clients and level.has_hang)
+    }
+  }
+}
