@@ -41,7 +41,7 @@ None.
 - A printed peak's load is rounded down where rounding up would reach the fall, so 39.98 prints as 39.9 if the fall is at 40.
 - The printed report calls an unnamed run by its position, from 1, and replaces control characters in names.
 - A level's number equals the goal if they're the same to twelve digits, so two failures in three meet a share of 2/3. A load at which everything failed misses every goal.
-- An estimate or a bound that's short of the nearest whole number by no more than one part in 10¹¹ is that number, so 100/s × 1.15 s is 115 clients, though floating point makes it 114.99….
+- An estimate or a bound that's short of the nearest whole number by no more than one part in 10¹¹ may be rounded up to it, so 100/s × 1.15 s is 115 clients, though floating point makes it 114.99….
 - A bound is left out if it's above 1e18 after it was raised to the heaviest load.
 - A ceiling comes from just the repeats that measured its resource, so the cap can be below its load's useful throughput.
 - The table gives a response time and a failed share to three significant digits, so a rare failure doesn't print as 0%. The goal is printed to twelve.
