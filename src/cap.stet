@@ -3,7 +3,7 @@
 import ./audit { Tolerance }
 import ./levels { Level }
 import ./peak { Peak }
-import ./rules { is_cap_of, is_lowest_of }
+import ./rules { is_cap_of }
 
 // The lowest ceiling at the heaviest load. Unlike the limiting resource, it needn't be saturated.
 pub data Cap { resource: Text, ceiling: F64 }
@@ -14,13 +14,7 @@ pub fn find(levels: [Level]) -> Cap? {
 
   heaviest = try levels.last()
   var lowest: Cap? = none
-  for at, demand in heaviest.demands {
-    invariant if lowest is some(so_far) {
-      is_lowest_of(so_far, heaviest.demands[..at])
-    } else {
-      heaviest.demands[..at].all(done => done.ceiling is none)
-    }
-
+  for demand in heaviest.demands {
     ceiling = demand.ceiling else continue
     if lowest is some(earlier) and not is_lower(ceiling, demand.resource, earlier) { continue }
     lowest = Cap { resource: demand.resource, ceiling }

@@ -522,7 +522,7 @@ pub spec fn is_cap_of(found: Cap?, levels: [Level]) -> Bool {
   is_lowest_of(cap, heaviest.demands)
 }
 
-pub spec fn is_lowest_of(cap: Cap, demands: [Demand]) -> Bool {
+spec fn is_lowest_of(cap: Cap, demands: [Demand]) -> Bool {
   demands.any(demand => demand.resource == cap.resource and identical(demand.ceiling, cap.ceiling))
     and not any demand in demands {
       demand.ceiling is some(ceiling)
