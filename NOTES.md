@@ -17,6 +17,8 @@ None.
 11. I'm never told that my goal is met, estimated or bounded at or beyond a load that was measured to miss it.
 12. A number of clients beyond those that I measured is labeled as extrapolation.
 13. Giving a goal changes nothing else in the report.
+14. The headline is one line, whatever my runs and resources are called.
+15. Every number in the headline is one that the full report gives.
 
 ## Other rules
 - The curve is the Universal Scalability Law, whose three parameters are one client's throughput, contention and coordination.
@@ -45,3 +47,5 @@ None.
 - A bound is left out if it's above 1e18 after it was raised to the heaviest load.
 - A ceiling comes from just the repeats that measured its resource, so the cap can be below its load's useful throughput.
 - The table gives a response time and a failed share to three significant digits, so a rare failure doesn't print as 0%. The goal is printed to twelve.
+- Rules 4 and 12 hold in the headline too, so an extrapolated peak and a bound have the remark `(extrapolation)`. A bound has it even at the heaviest load, as in the full report. A peak that's also doubtful ends with `(extrapolation) (doubtful)`.
+- The headline's capacity has commas from 1,000 clients, as in the full report. Its other numbers have none, not even a measured peak's load.
