@@ -11,6 +11,7 @@ import ./src/cap as caps
 import ./src/curve as law
 import ./src/doubts
 import ./src/goal as goals
+import ./src/headline as headlines
 import ./src/levels as loads
 import ./src/pauses
 import ./src/peak as peaks
@@ -106,6 +107,10 @@ pub data Report {
 Report is Shown {
   fn text(self) -> Text { summary.of(self) }
 }
+
+// The result in one line, with no line break at its end. For example:
+//   runs: 4 used, 1 excluded; peak: 1145/s at a load of 40.1; limit: cpu
+pub fn Report.headline(self) -> Text { headlines.of(self) }
 
 // Examines the runs of one system under one workload. They may be in any order, and may repeat a
 // load.

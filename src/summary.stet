@@ -21,9 +21,13 @@ pub fn of(report: Report) -> Text {
   sections.join("\n\n")
 }
 
-fn runs(findings: [Finding]) -> Text {
+pub fn run_counts(findings: [Finding]) -> Text {
   used = findings.count(finding => finding.verdict is :used(_))
-  var text = "Runs: {used} used, {findings.size - used} excluded"
+  "{used} used, {findings.size - used} excluded"
+}
+
+fn runs(findings: [Finding]) -> Text {
+  var text = "Runs: {run_counts(findings)}"
   for index, Finding { run, verdict } in findings {
     label = if run.name.is_empty() { "run {index + 1}" } else { name(run.name) }
     subject = "{label} ({clients(run.clients)})"
@@ -152,8 +156,12 @@ fn peak(top: Peak, fall: Int?) -> Text {
 }
 
 fn point(at: Point, fall: Int?) -> Text {
-  load = if fall is some(limit) { number_below(at.clients, limit) } else { number(at.clients) }
-  "about {number(at.useful_throughput)}/s at a load of {load}"
+  "about {number(at.useful_throughput)}/s at a load of {peak_load(at, fall)}"
+}
+
+// A peak is before any fall, so its load mustn't be rounded up to that.
+pub fn peak_load(at: Point, fall: Int?) -> Text {
+  if fall is some(limit) { number_below(at.clients, limit) } else { number(at.clients) }
 }
 
 fn overshoot(report: Report) -> Text {

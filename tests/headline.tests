@@ -1,0 +1,70 @@
+// Tries the report's one-line headline.
+
+import scaling { Options, Run, examine }
+
+import ../src/samples { failing, hung, lawful, short_ramp, steady, using }
+
+fn headline(runs: [Run], options: Options = Options {}) -> Text {
+  examine(runs, options).headline()
+}
+
+// Returns what the headline says after a part's label.
+fn part(label: Str, runs: [Run], options: Options = Options {}) -> Text {
+  line = headline(runs, options)
+  rest = line.cut_text("{label}: ").1 else panic("the headline has that part")
+  if label == "limit" { rest } else { rest.cut_text("; ").0 }
+}
+
+fn nightly() -> List<Run> {
+  [
+    using(steady(1, 100.0), [("cpu", 0.08)]),
+    using(steady(8, 609.0), [("cpu", 0.5)]),
+    using(Run { ..steady(16, 917.0), response_seconds: 0.05 }, [("cpu", 0.75)]),
+    using(steady(32, 1129.0), [("cpu", 0.94)]),
+    using(failing(steady(128, 1010.0), 200.0), [("cpu", 0.99)]),
+  ]
+}
+
+test "with no goal, the headline has the runs, the peak and the limit" {
+  expect headline(nightly())
+    == "runs: 4 used, 1 excluded; peak: 1145/s at a load of 40.1; limit: cpu"
+  expect headline([]) == "runs: 0 used, 0 excluded; peak: unknown; limit: not found"
+}
+
+test "an extrapolated peak is labeled, above or below the measured loads" {
+  loads = each([1, 4, 16], [64, 128, 256])
+  expect part("peak", lawful(loads, 100.0, 0.04, 0.0006))
+    == "1144/s at a load of 40 (extrapolation)"
+}
+
+test "an extrapolated peak that overshoots has both remarks" {
+  expect part("peak", short_ramp()) == "237/s at a load of 480 (extrapolation) (doubtful)"
+}
+
+test "a peak that's just before the fall isn't given as the fall" {
+  runs = [steady(1, 100.0), steady(8, 609.0), steady(32, 1128.5), hung(40)]
+  expect part("peak", runs) == "1144/s at a load of 39.9 (extrapolation)"
+}
+
+test "a measured peak has the same form, and every digit of its load" {
+  best = each(3200, (1 << 58) + 1)
+  runs = [steady(best / 4, 100.0), steady(best / 2, 200.0), steady(best, 400.0), hung(best + 1)]
+  expect part("peak", runs) == "400/s at a load of {best}"
+}
+
+test "a fall that's too steep for a curve leaves the peak unknown" {
+  expect part("peak", [steady(100, 1000.0), steady(200, 400.0), steady(400, 150.0)]) == "unknown"
+}
+
+test "the limit is just the limiting resource, and not one that was passed over" {
+  light = using(steady(1, 100.0), [("ssd", 0.92)])
+  expect part("limit", [light, steady(8, 700.0)]) == "not found"
+  expect part("limit", [light, using(steady(8, 700.0), [("cpu", 0.95), ("db", 1.0)])]) == "db"
+}
+
+test "nothing in a name can break the line" {
+  ending = each("\n", "\r", "\u{b}", "\u{c}", "\u{1e}", "\u{85}", "\u{2028}", "\u{2029}")
+  run = Run { ..using(steady(1, 100.0), [("db{ending}", 1.0)]), name: "a{ending}b" }
+  expect headline([run, Run { ..run, clients: 0 }])
+    == "runs: 1 used, 1 excluded; peak: unknown; limit: db\u{fffd}"
+}
