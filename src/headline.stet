@@ -1,11 +1,16 @@
 // Writes a report's result in one line, for a build log.
 
 import ../scaling { Bottleneck, Point, Report }
+import ./goal { Answer }
 import ./summary { peak_load, run_counts }
-import ./words { name, number }
+import ./words { clients, name, number }
 
 pub fn of(report: Report) -> Text {
-  "runs: {run_counts(report.findings)}; peak: {peak(report)}; limit: {limit(report.bottleneck)}"
+  var text = "runs: {run_counts(report.findings)}; peak: {peak(report)}"
+  if report.answer is some(found) { text.add("; capacity: {capacity(found)}") }
+
+  // This comes last, since a name may have a semicolon.
+  "{text}; limit: {limit(report.bottleneck)}"
 }
 
 fn peak(report: Report) -> Text {
@@ -23,6 +28,16 @@ fn peak(report: Report) -> Text {
 
 fn point(at: Point, fall: Int?) -> Text {
   "{number(at.useful_throughput)}/s at a load of {peak_load(at, fall)}"
+}
+
+fn capacity(found: Answer) -> Text {
+  match found {
+    :unknown => "unknown"
+    :none_met(_) => "none"
+    :between(met, _, estimate) => clients(estimate else met)
+    :all_met(_, some(bound)) => "{clients(bound.clients)} (extrapolation)"
+    :all_met(heaviest, none) => "{clients(heaviest)} (at least)"
+  }
 }
 
 fn limit(found: Bottleneck) -> Text {

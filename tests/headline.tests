@@ -1,8 +1,10 @@
 // Tries the report's one-line headline.
 
-import scaling { Options, Run, examine }
+import scaling { Goal, Options, Run, examine }
 
 import ../src/samples { failing, hung, lawful, short_ramp, steady, using }
+
+fn within(response_seconds: F64) -> Options { Options { goal: Goal { response_seconds } } }
 
 fn headline(runs: [Run], options: Options = Options {}) -> Text {
   examine(runs, options).headline()
@@ -29,6 +31,64 @@ test "with no goal, the headline has the runs, the peak and the limit" {
   expect headline(nightly())
     == "runs: 4 used, 1 excluded; peak: 1145/s at a load of 40.1; limit: cpu"
   expect headline([]) == "runs: 0 used, 0 excluded; peak: unknown; limit: not found"
+}
+
+test "with a goal, it has the capacity, which is the estimate if there's one" {
+  expect headline(nightly(), within(0.02))
+    == "runs: 4 used, 1 excluded; peak: 1145/s at a load of 40.1; capacity: 18 clients; limit: cpu"
+}
+
+test "with no estimate, the capacity is the load up to which the goal was met" {
+  runs = [steady(1, 100.0), steady(8, 700.0), steady(16, 1230.0), steady(32, 1975.0), hung(64)]
+  expect headline(runs, within(0.05))
+    == "runs: 5 used, 0 excluded; peak: 1975/s at a load of 32; capacity: 32 clients; limit: not found"
+}
+
+test "if all met and there's no bound, the capacity is at least the heaviest load" {
+  expect headline([steady(1, 100.0), steady(2, 200.0), steady(4, 400.0)], within(0.02))
+    == "runs: 3 used, 0 excluded; peak: none; capacity: 4 clients (at least); limit: not found"
+}
+
+test "there's no capacity if none met, and no limit if nothing is saturated" {
+  runs = [steady(1, 100.0), steady(2, 200.0), using(steady(4, 400.0), [("cpu", 0.6)])]
+  expect headline(runs, within(0.005))
+    == "runs: 3 used, 0 excluded; peak: none; capacity: none; limit: not found"
+}
+
+test "an unconfirmed peak is doubtful, and just once if it also overshoots" {
+  runs = [
+    steady(1, 71.4),
+    steady(2, 89.7),
+    steady(4, 98.4),
+    steady(8, 100.0),
+    steady(16, 100.0),
+    using(steady(32, 100.0), [("db", 1.0)]),
+  ]
+
+  expect headline(runs, Options { ..within(0.1), tolerance: each(0.05, 0.01) })
+    == "runs: 6 used, 0 excluded; peak: 102/s at a load of 12.6 (doubtful); capacity: 10 clients; limit: db"
+}
+
+test "the limit comes last, and is written as the full report writes it" {
+  expect headline([steady(1, 100.0), using(steady(2, 100.0), [("db; a\nb", 1.0)])], within(0.015))
+    == "runs: 2 used, 0 excluded; peak: unknown; capacity: 1 client; limit: db; a\u{fffd}b"
+}
+
+test "with no runs, the capacity is unknown" {
+  expect headline([], within(1.0))
+    == "runs: 0 used, 0 excluded; peak: unknown; capacity: unknown; limit: not found"
+}
+
+test "a bound is labeled as extrapolation, even at the heaviest load" {
+  expect part("capacity", short_ramp(), within(0.2)) == "120 clients (extrapolation)"
+  expect part("capacity", [using(steady(100, 100.0), [("db", 1.0)])], within(1.0))
+    == "100 clients (extrapolation)"
+}
+
+test "a large capacity is written as the full report writes it" {
+  runs = [steady(1000, 1000.0), steady(2000, 1000.0)]
+  expect part("capacity", runs, within(1.25)) == "1,250 clients"
+  expect "{examine(runs, within(1.25))}".ends_with("an estimate of 1,250 clients.")
 }
 
 test "an extrapolated peak is labeled, above or below the measured loads" {
