@@ -128,3 +128,10 @@ test "nothing in a name can break the line" {
   expect headline([run, Run { ..run, clients: 0 }])
     == "runs: 1 used, 1 excluded; peak: unknown; limit: db\u{fffd}"
 }
+
+test "no name puts a control character or a line separator in it" (run_name: Text, resource: Text) {
+  runs = nightly().map(run => Run { ..using(run, [(resource, 1.0)]), name: run_name })
+  for c in headline(runs, within(1.0)).chars {
+    expect Int(c) is not 0..=0x1f | 0x7f..=0x9f | 0x2028 | 0x2029
+  }
+}
