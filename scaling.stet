@@ -110,7 +110,12 @@ Report is Shown {
 
 // The result in one line, with no line break at its end. For example:
 //   runs: 4 used, 1 excluded; peak: 1145/s at a load of 40.1; capacity: 18 clients; limit: cpu
-pub fn Report.headline(self) -> Text { headlines.of(self) }
+pub fn Report.headline(self) -> Text {
+  // It's one line, whatever the runs and resources are called.
+  claim not result.has('\n') and not result.has('\r')
+
+  headlines.of(self)
+}
 
 // Examines the runs of one system under one workload. They may be in any order, and may repeat a
 // load.

@@ -4,6 +4,8 @@ import ./rounding { rounded }
 
 // Keeps three significant digits, or all those before the point if there are more.
 pub fn number(x: F64) -> Text {
+  claim not result.has('\n') and not result.has('\r')
+
   magnitude = x.abs().log10().floor().to_int(-400, 400) else return "{x}"
   digits = x.to_fixed((2 - magnitude).clamp(0, 100))
 
@@ -39,6 +41,8 @@ pub fn clients(count: Int) -> Text { count.with_noun("client", "clients") }
 
 // Names come from outside, and mustn't be able to forge a line of a report.
 pub fn name(text: Str) -> Text {
+  claim not result.has('\n') and not result.has('\r')
+
   var safe = ""
   for c in text.chars {
     safe.push_char(if c.is_unsafe_to_print() { '\u{fffd}' } else { c })
