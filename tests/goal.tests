@@ -178,14 +178,21 @@ test "a bound needs a pause and a cap" {
   expect ending(bare, within(0.2)).ends_with("up to 75 clients.")
 }
 
-test "a decline doesn't rule a bound out" {
+test "there's no bound once throughput has halved, however idle the cpu is" {
+  runs = [(1, 100.0, 0.01), (8, 700.0, 0.07), (16, 800.0, 0.08), (32, 400.0, 0.04)].map(
+    ((clients, rate, cpu)) => using(steady(clients, rate), [("cpu", cpu)])
+  )
+  expect answer(runs, within(0.1)) == :all_met(32, none)
+}
+
+test "a decline rules a bound out, though there's a cap" {
   runs = [
     steady(1, 100.0),
     steady(8, 609.0),
     steady(32, 1129.0),
     using(steady(128, 810.0), [("cpu", 0.99)]),
   ]
-  expect answer(runs, within(0.2)) == :all_met(128, bound(163, "cpu"))
+  expect answer(runs, within(0.2)) == :all_met(128, none) and examine(runs).cap is not none
 }
 
 test "a bound is never below the heaviest load, and is labeled even there" {
