@@ -319,6 +319,9 @@ pub fn examine(runs: [Run], options: Options = Options {}) -> Report {
     loads.hangs_are_marked(result.levels, usable)
   }
 
+  // There's never a bound once useful throughput has fallen and stayed down.
+  claim if has_fallen and result.answer is some(:all_met(_, bound)) { bound is none }
+
   // Only a bound, which is labeled as extrapolation, goes beyond the loads that were measured.
   claim if result.answer is some(found) {
     every load: Int {
