@@ -19,6 +19,7 @@ None.
 13. Giving a goal changes nothing else in the report.
 14. The headline is one line, whatever my runs and resources are called.
 15. Every number in the headline is one that the full report gives.
+16. I'm never given a bound after useful throughput was measured to fall and stay down.
 
 ## Other rules
 - The curve is the Universal Scalability Law, whose three parameters are one client's throughput, contention and coordination.

@@ -298,10 +298,16 @@ pub fn examine(runs: [Run], options: Options = Options {}) -> Report {
       and promises_more(peak, (1.0 + options.tolerance) * lowest.ceiling))
 
   // A goal gets the answer that the levels, the cap and the pause give, and there's none without
-  // one.
+  // one. The cap doesn't count after a fall.
   claim identical(result.goal, options.goal) and (result.answer is none) == (options.goal is none)
   claim if options.goal is some(goal) and result.answer is some(found) {
-    is_answer_of(found, goal, result.levels, result.cap, result.pause_seconds)
+    is_answer_of(
+      found,
+      goal,
+      result.levels,
+      if has_fallen { none } else { result.cap },
+      result.pause_seconds,
+    )
   }
 
   // It's never met, estimated or bounded at or beyond a load that missed it, or a run that hung.
@@ -377,7 +383,9 @@ pub fn examine(runs: [Run], options: Options = Options {}) -> Report {
     and cap is some(lowest)
     and caps.is_exceeded(lowest, peak, options.tolerance)
 
-  answer = options.goal.map(goal => goals.answer(goal, levels, cap, pause_seconds))
+  // A bound supposes that throughput can rise to the cap, and a decline shows that it doesn't.
+  reachable_cap = if decline is none { cap } else { none }
+  answer = options.goal.map(goal => goals.answer(goal, levels, reachable_cap, pause_seconds))
 
   curve: Curve? = if fit is :fitted(fitted, _) { fitted } else { none }
   findings = runs.map(run => {

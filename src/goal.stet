@@ -36,7 +36,7 @@ pub type Answer =
   // Every load up to `met` met the goal, and the next one missed it. There's an estimate if that
   // one was only too slow. It's a guess, from `met` to just below the load that missed.
   | between(met: Int, missed: Miss, estimate: Int?)
-  // There's a bound if the report has a cap and a pause, unless it would be above 1e18.
+  // There's a bound if the report has a cap, a pause and no decline, unless it would be above 1e18.
   | all_met(heaviest: Int, bound: ExtrapolatedBound?)
 
 // The levels go from the lightest to the heaviest.
