@@ -20,6 +20,11 @@ test "with no resources, there's no cap to overshoot" {
   expect report.fit == examine(short_ramp()).fit
 }
 
+test "a peak overshoots a resource that the heaviest load didn't measure" {
+  runs = short_ramp()[..3] + [using(short_ramp()[3], [])]
+  expect examine(runs).cap?.resource == "db" and examine(runs).peak_overshoots
+}
+
 test "a peak has to exceed the cap by more than the tolerance" {
   runs = [
     steady(1, 71.4),

@@ -1,7 +1,8 @@
 // Tries goals, and the answers that they get.
 
 import scaling {
-  Answer, ExtrapolatedBound, FailureLimit, Goal, Miss, Options, Reason, ResponseLimit, Run, examine,
+  Answer, Cap, ExtrapolatedBound, FailureLimit, Goal, Miss, Options, Reason, ResponseLimit, Run,
+  examine,
 }
 
 import ../src/samples { failing, hung, long_ramp, short_ramp, steady, using }
@@ -193,6 +194,18 @@ test "a decline rules a bound out, though there's a cap" {
     using(steady(128, 810.0), [("cpu", 0.99)]),
   ]
   expect answer(runs, within(0.2)) == :all_met(128, none) and examine(runs).cap is not none
+}
+
+test "a bound heeds a resource that the heaviest load didn't measure, unless it was outdone" {
+  lighter = [(1, 100.0, 0.1), (8, 700.0, 0.7), (16, 950.0, 0.95)].map(
+    ((clients, rate, cpu)) => using(steady(clients, rate), [("cpu", cpu)])
+  )
+  runs = lighter + [each(using(steady(32, 1000.0), [("net", 0.01)]), steady(32, 1000.0))]
+  expect answer(runs, within(0.1)) == :all_met(32, bound(100, "cpu"))
+  expect examine(runs).cap == Cap { resource: "cpu", ceiling: 1000.0 }
+
+  expect answer(lighter + [using(steady(32, 1100.0), [("net", 0.5)])], within(0.1))
+    == :all_met(32, bound(220, "net"))
 }
 
 test "a bound is never below the heaviest load, and is labeled even there" {
