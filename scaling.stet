@@ -290,7 +290,7 @@ pub fn examine(runs: [Run], options: Options = Options {}) -> Report {
   }
 
   // The peak overshoots exactly when there's no decline, and it's beyond the tolerance of the cap.
-  claim is_cap_of(result.cap, result.levels)
+  claim is_cap_of(result.cap, result.levels, options.tolerance)
   claim result.peak_overshoots
     == (result.decline is none
       and result.fit is :fitted(_, peak)
@@ -377,7 +377,7 @@ pub fn examine(runs: [Run], options: Options = Options {}) -> Report {
   rise = peaks.rise(levels, options.tolerance)
   fit = fit_of(levels, rise, measured, options.tolerance)
 
-  cap = caps.find(levels)
+  cap = caps.find(levels, options.tolerance)
   peak_overshoots = decline is none
     and fit is :fitted(_, peak)
     and cap is some(lowest)

@@ -9,8 +9,8 @@ import ./rules { is_cap_of }
 pub data Cap { resource: Text, ceiling: F64 }
 
 // The levels go from the lightest to the heaviest. A tie goes to the first resource by name.
-pub fn find(levels: [Level]) -> Cap? {
-  claim is_cap_of(result, levels)
+pub fn find(levels: [Level], tolerance: Tolerance) -> Cap? {
+  claim is_cap_of(result, levels, tolerance)
 
   heaviest = try levels.last()
   var lowest: Cap? = none

@@ -514,20 +514,40 @@ pub spec fn was_measured(reading: Reading, runs: [Run]) -> Bool {
   }
 }
 
-// The cap is the lowest ceiling of the last level, and the first by name in a tie.
-pub spec fn is_cap_of(found: Cap?, levels: [Level]) -> Bool {
+// The cap is the lowest of the ceilings that stand, and the first by name in a tie.
+pub spec fn is_cap_of(found: Cap?, levels: [Level], tolerance: F64) -> Bool {
   opaque
-  heaviest = levels.last() else return found is none
-  cap = found else return heaviest.demands.all(demand => demand.ceiling is none)
-  is_lowest_of(cap, heaviest.demands)
+  (if found is some(cap) { is_standing(cap, levels, tolerance) }) and every level in levels {
+    every demand in level.demands {
+      if stands(demand, level.clients, levels, tolerance) { is_heeded(demand, found) }
+    }
+  }
 }
 
-spec fn is_lowest_of(cap: Cap, demands: [Demand]) -> Bool {
-  demands.any(demand => demand.resource == cap.resource and identical(demand.ceiling, cap.ceiling))
-    and not any demand in demands {
-      demand.ceiling is some(ceiling)
-        and (ceiling < cap.ceiling or (ceiling == cap.ceiling and demand.resource < cap.resource))
+// Says whether a reading has a ceiling, and no heavier load outdid it or measured its resource.
+pub spec fn stands(demand: Demand, load: Int, levels: [Level], tolerance: F64) -> Bool {
+  demand.ceiling is not none
+    and not is_outdone(demand, load, levels, tolerance)
+    and not any level in levels {
+      level.clients > load and level.demands.any(other => other.resource == demand.resource)
     }
+}
+
+pub spec fn is_standing(cap: Cap, levels: [Level], tolerance: F64) -> Bool {
+  any level in levels {
+    any demand in level.demands {
+      demand.resource == cap.resource
+        and identical(demand.ceiling, cap.ceiling)
+        and stands(demand, level.clients, levels, tolerance)
+    }
+  }
+}
+
+// Says whether there's a cap, and this demand has no better right to be it.
+pub spec fn is_heeded(demand: Demand, found: Cap?) -> Bool {
+  cap = found else return false
+  ceiling = demand.ceiling else return true
+  not (ceiling < cap.ceiling or (ceiling == cap.ceiling and demand.resource < cap.resource))
 }
 
 // Says whether there's a peak, and it has more useful throughput than this.

@@ -78,3 +78,22 @@ test "the cap's name can't forge a line" {
   report = examine(short_ramp().map(run => using(run, [("db\nPeak", 0.72)])))
   expect "{report}".contains("the 100/s that db\u{fffd}Peak allows")
 }
+
+// A resource may be idle at a load, or go unmeasured there.
+type Hundreds = Int where 1 <= it <= 6
+type Quarters = Int where 0 <= it <= 4
+data Sample { rate: Hundreds, cpu: Quarters?, db: Quarters? }
+
+fn Sample.run(self, clients: Int) -> Run {
+  readings =
+    [("cpu", @cpu), ("db", @db)].filter_map(((name, busy)) => ("{name}", F64(try busy) / 4.0))
+  using(steady(clients, 100.0 * F64(@rate)), readings)
+}
+
+test "a heavier run that shows nothing new never lifts the cap" (samples: [Sample; 4]) {
+  runs = List.filled_by(samples.size, i => samples[i].run(i + 1))
+  cap = examine(runs).cap else return
+  readings = each<List<(Text, F64)>>([], [("net", 0.0)], [("net", 0.01)])
+  heavier = using(steady(8, runs[3].requests_per_second), readings)
+  expect examine(runs + [heavier]).cap == cap
+}
