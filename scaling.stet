@@ -93,7 +93,9 @@ pub data Report {
   // The saturated readings that aren't the limit, since a heavier load delivered more than their
   // ceilings. Each resource has at most one here, its lightest, and they're in order of name.
   passed_over: List<Reading> = [],
-  // The lowest ceiling at the heaviest load. It's none if that load has no ceiling.
+  // The lowest of the resources' ceilings, each at the heaviest load that measured it. A resource
+  // is left out if it has no ceiling there, or if a heavier load delivered more, beyond the
+  // tolerance.
   cap: Cap? = none,
   // Whether there's no decline, and the peak exceeds the cap by more than the tolerance. If so,
   // distrust the peak and the curve's coordination.

@@ -133,13 +133,13 @@ fn lightest_of_each(readings: [Reading]) -> List<Reading> {
   lightest.values().sorted_by(kept => kept.demand.resource[..])
 }
 
-fn allows_less(demand: Demand, delivered: F64, tolerance: Tolerance) -> Bool {
+pub fn allows_less(demand: Demand, delivered: F64, tolerance: Tolerance) -> Bool {
   demand.ceiling is some(ceiling) and delivered > (1.0 + tolerance) * ceiling
 }
 
 // Returns, for each level, the most useful throughput of any heavier one. The heaviest has none,
 // and gets minus infinity.
-fn most_beyond(levels: [Level]) -> List<F64> {
+pub fn most_beyond(levels: [Level]) -> List<F64> {
   proved require are_well_formed(levels)
 
   claim result.size == levels.size

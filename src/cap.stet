@@ -1,20 +1,77 @@
 // Finds the most useful throughput that the resources allow, and checks the peak against it.
 
 import ./audit { Tolerance }
-import ./levels { Level }
+import ./bottleneck { allows_less, most_beyond }
+import ./levels { Demand, Level }
 import ./peak { Peak }
-import ./rules { is_cap_of }
+import ./rules {
+  are_well_formed, is_cap_of, is_heeded, is_outdone, is_standing, heeds_those_of,
+  is_measured_beyond,
+}
 
-// The lowest ceiling at the heaviest load. Unlike the limiting resource, it needn't be saturated.
+// The lowest of the resources' ceilings, each at the heaviest load that measured it. Unlike the
+// limiting resource, it needn't be saturated.
 pub data Cap { resource: Text, ceiling: F64 }
 
-// The levels go from the lightest to the heaviest. A tie goes to the first resource by name.
+// Leaves out a resource that has no ceiling at that load, or that allows less than a heavier load
+// delivered. The levels go from the lightest to the heaviest. A tie goes to the first by name.
 pub fn find(levels: [Level], tolerance: Tolerance) -> Cap? {
+  proved require are_well_formed(levels)
+
   claim is_cap_of(result, levels, tolerance)
 
-  heaviest = try levels.last()
-  var lowest: Cap? = none
-  for demand in heaviest.demands {
+  delivered = most_beyond(levels)
+  var lowest: Cap? = none, measured_beyond = Set<Text>()
+  for at, level in reverse levels {
+    invariant if lowest is some(cap) { is_standing(cap, levels, tolerance) }
+    invariant every i in at..levels.size { heeds_those_of(levels[i], lowest, levels, tolerance) }
+    invariant every name: Text {
+      measured_beyond.has(name)
+        == any i in at..levels.size { levels[i].demands.any(demand => demand.resource == name) }
+    }
+
+    standing = level.demands.filter(
+      each => not measured_beyond.has(each.resource)
+        and not allows_less(each, delivered[at], tolerance)
+    )
+    prove every each in level.demands {
+      allows_less(each, delivered[at], tolerance)
+        == is_outdone(each, level.clients, levels, tolerance)
+    }
+
+    prove every each in level.demands {
+      measured_beyond.has(each.resource) == is_measured_beyond(each.resource, level.clients, levels)
+    }
+
+    lowest = lowest_of(standing, lowest)
+    add_resources(edit measured_beyond, level)
+  }
+
+  lowest
+}
+
+fn add_resources(edit names: Set<Text>, level: Level) {
+  claim every name: Text {
+    names.has(name) == ((old names).has(name) or level.demands.any(each => each.resource == name))
+  }
+
+  for demand in level.demands { names.add(demand.resource) }
+}
+
+fn lowest_of(demands: [Demand], so_far: Cap?) -> Cap? {
+  claim every demand in demands { demand.ceiling is none or is_heeded(demand, result) }
+  claim every demand: Demand {
+    if is_heeded(demand, so_far) { is_heeded(demand, result) }
+  }
+
+  claim identical(result, so_far)
+    or (result is some(cap)
+      and demands.any(
+        demand => demand.resource == cap.resource and identical(demand.ceiling, cap.ceiling)
+      ))
+
+  var lowest = so_far
+  for demand in demands {
     ceiling = demand.ceiling else continue
     if lowest is some(earlier) and not is_lower(ceiling, demand.resource, earlier) { continue }
     lowest = Cap { resource: demand.resource, ceiling }

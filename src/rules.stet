@@ -517,20 +517,27 @@ pub spec fn was_measured(reading: Reading, runs: [Run]) -> Bool {
 // The cap is the lowest of the ceilings that stand, and the first by name in a tie.
 pub spec fn is_cap_of(found: Cap?, levels: [Level], tolerance: F64) -> Bool {
   opaque
-  (if found is some(cap) { is_standing(cap, levels, tolerance) }) and every level in levels {
-    every demand in level.demands {
-      if stands(demand, level.clients, levels, tolerance) { is_heeded(demand, found) }
-    }
+  (if found is some(cap) { is_standing(cap, levels, tolerance) })
+    and levels.all(level => heeds_those_of(level, found, levels, tolerance))
+}
+
+pub spec fn heeds_those_of(level: Level, found: Cap?, levels: [Level], tolerance: F64) -> Bool {
+  every demand in level.demands {
+    if stands(demand, level.clients, levels, tolerance) { is_heeded(demand, found) }
   }
 }
 
 // Says whether a reading has a ceiling, and no heavier load outdid it or measured its resource.
-pub spec fn stands(demand: Demand, load: Int, levels: [Level], tolerance: F64) -> Bool {
+spec fn stands(demand: Demand, load: Int, levels: [Level], tolerance: F64) -> Bool {
   demand.ceiling is not none
     and not is_outdone(demand, load, levels, tolerance)
-    and not any level in levels {
-      level.clients > load and level.demands.any(other => other.resource == demand.resource)
-    }
+    and not is_measured_beyond(demand.resource, load, levels)
+}
+
+pub spec fn is_measured_beyond(resource: Text, load: Int, levels: [Level]) -> Bool {
+  any level in levels {
+    level.clients > load and level.demands.any(demand => demand.resource == resource)
+  }
 }
 
 pub spec fn is_standing(cap: Cap, levels: [Level], tolerance: F64) -> Bool {

@@ -63,7 +63,22 @@ test "the cap is the first by name in a tie, and never an idle resource" {
   expect examine([run]).cap == Cap { resource: "cache", ceiling: 200.0 }
 }
 
-test "the cap comes from just the heaviest load that was used" {
+test "a ceiling is taken at its resource's heaviest load, and only there" {
+  light = using(steady(8, 100.0), [("db", 0.5)])
+  expect examine([light, using(steady(16, 100.0), [("db", 0.25)])]).cap?.ceiling == 400.0
+  expect examine([light, using(steady(16, 100.0), [("db", 0.0)])]).cap is none
+  expect examine([light, using(steady(16, 100.0), [("net", 0.5)])]).cap?.resource == "db"
+  expect examine([light, using(steady(16, 100.0), [("bus", 0.5)])]).cap?.resource == "bus"
+}
+
+test "it's left out if any heavier load exceeded it by more than the tolerance" {
+  light = using(steady(8, 100.0), [("db", 0.5)])
+  expect examine([light, steady(16, 209.0)]).cap?.ceiling == 200.0
+  expect examine([light, steady(16, 211.0), steady(32, 200.0)]).cap is none
+  expect examine([light, steady(16, 211.0)], Options { tolerance: 0.1 }).cap?.ceiling == 200.0
+}
+
+test "the cap comes from the heaviest load that was used, if that outdid the rest" {
   light = using(steady(8, 100.0), [("db", 1.0)])
   heavy = using(steady(16, 150.0), [("cpu", 0.5)])
   expect examine([heavy, light]).cap == Cap { resource: "cpu", ceiling: 300.0 }
