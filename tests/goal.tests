@@ -184,6 +184,8 @@ test "there's no bound once throughput has halved, however idle the cpu is" {
     ((clients, rate, cpu)) => using(steady(clients, rate), [("cpu", cpu)])
   )
   expect answer(runs, within(0.1)) == :all_met(32, none)
+  expect examine(runs, within(0.1)).headline()
+    == "runs: 4 used, 0 excluded; peak: 723/s at a load of 12.4 (doubtful); capacity: 32 clients (at least); limit: not found"
 }
 
 test "a decline rules a bound out, though there's a cap" {
