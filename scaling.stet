@@ -21,7 +21,7 @@ import ./src/rules {
   has_demands_of, has_neighbor_reaching, is_peak_of, is_before, is_best, is_fall,
   is_from_best_to_heaviest, stays_down, is_true_of, is_within, is_rounded_from, mean_successes,
   is_sound_hang, is_still_low, is_after, rise_of, are_passed_over, has_service_of, is_cap_of,
-  promises_more, is_answer_of, misses, reaches,
+  promises_more, is_answer_of, misses, reaches, is_highest, agrees,
 }
 import ./src/run as input
 import ./src/summary
@@ -264,6 +264,14 @@ pub fn examine(runs: [Run], options: Options = Options {}) -> Report {
           at.clients,
           productive,
         ))
+  }
+
+  // So a confirmed peak's throughput is within the tolerance of the best that was measured.
+  claim if result.fit is :fitted(_, :confirmed(at)) {
+    any best in result.levels {
+      is_highest(best.useful_throughput, result.levels)
+        and agrees(best.useful_throughput, at.useful_throughput, options.tolerance)
+    }
   }
 
   // The bottleneck is read from the levels, so a used run measured it at the load that's given.

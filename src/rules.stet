@@ -120,7 +120,7 @@ pub spec fn timed_by_response(run: Run) -> F64 {
 
 spec fn is_measurement(number: F64) -> Bool { 0.0 <= number <= 1e18 }
 
-spec fn agrees(reported: F64, implied: F64, tolerance: F64) -> Bool {
+pub spec fn agrees(reported: F64, implied: F64, tolerance: F64) -> Bool {
   (implied - reported).abs() <= tolerance * reported
 }
 
