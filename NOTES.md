@@ -20,6 +20,7 @@ None.
 14. The headline is one line, whatever my runs and resources are called.
 15. Every number in the headline is one that the full report gives.
 16. I'm never given a bound after useful throughput was measured to fall and stay down.
+17. A confirmed peak's throughput is within the tolerance of the best that I measured.
 
 ## Other rules
 - The curve is the Universal Scalability Law, whose three parameters are one client's throughput, contention and coordination.
@@ -38,7 +39,7 @@ None.
 - Each load has the same weight in the fit, however often it was repeated. A load at which everything failed isn't fitted, and counts toward neither the three loads nor the measured range. It does count toward the rise, the decline and the fall.
 - Contention is from 0 to 1, and coordination is never negative. A peak below the lightest load is extrapolation too, and no peak is put below one client.
 - The best load is the one with the most useful throughput, and the lightest in a tie.
-- A curve's peak that the rise and the fall don't rule out is confirmed if it's in the measured range, and one of the two fitted loads around it doesn't fall short of the best by more than the tolerance.
+- A curve's peak that the rise and the fall don't rule out is confirmed if it's in the measured range, its throughput is within the tolerance of the best, and one of the two fitted loads around it doesn't fall short of the best by more than the tolerance.
 - A run that's off the curve is still fitted, so a large outlier can make its neighbors suspect too.
 - With mixed pauses allowed, runs that have the same client count are one load, whatever their pauses.
 - A printed peak's load is rounded down where rounding up would reach the fall, so 39.98 prints as 39.9 if the fall is at 40.

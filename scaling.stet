@@ -255,10 +255,12 @@ pub fn examine(runs: [Run], options: Options = Options {}) -> Report {
     is_peak_of(peak, curve, rise_of(result.levels, options.tolerance), result.fall)
   }
 
-  // It's confirmed exactly when throughput was measured to be high beside it, and to fall.
+  // It's confirmed exactly when it's close to the best throughput, and throughput was measured to
+  // be high beside it, and to fall.
   claim if result.fit is :fitted(_, :confirmed(at) | :unconfirmed(at)) {
     (result.fit is :fitted(_, :confirmed(_)))
       == (result.decline is some(found)
+        and agrees(found.best.useful_throughput, at.useful_throughput, options.tolerance)
         and has_neighbor_reaching(
           (1.0 - options.tolerance) * found.best.useful_throughput,
           at.clients,

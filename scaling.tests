@@ -52,7 +52,7 @@ test "nor does a load that was excluded, or at which everything failed" {
 
 test "an excluded run doesn't widen the measured range" {
   runs = lawful([1, 4, 16, 128], 100.0, 0.04, 0.0006)
-  expect examine(runs).fit is :fitted(_, :confirmed(point)) and point.clients.is_near(40.0, 1e-6)
+  expect examine(runs).fit is :fitted(_, :unconfirmed(point)) and point.clients.is_near(40.0, 1e-6)
   spoiled = runs[..3] + [Run { ..runs[3], response_seconds: 9.0 }]
   expect examine(spoiled).fit is :fitted(_, :extrapolated(point))
     and point.clients.is_near(40.0, 1e-6)
@@ -65,7 +65,11 @@ test "fast failures don't hide a peak" {
     failing(steady(run.clients, total), total - run.requests_per_second)
   })
 
-  expect examine(runs).fit is :fitted(_, :confirmed(point)) and point.clients.is_near(40.0, 1e-6)
+  expect examine(runs).fit is :fitted(_, :unconfirmed(point)) and point.clients.is_near(40.0, 1e-6)
+
+  // Those loads are too widely spaced to confirm it, and one more run does.
+  expect examine(runs + lawful([32], 100.0, 0.04, 0.0006)).fit is :fitted(_, :confirmed(point))
+    and point.clients.is_near(40.0, 1e-6)
 }
 
 test "a plateau isn't reported as a confirmed peak" {

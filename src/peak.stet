@@ -6,6 +6,7 @@ import ./levels { Level }
 import ./rules {
   are_well_formed, has_neighbor_reaching, is_peak_of, is_before, is_best, is_best_level, is_fall,
   is_from_best_to_heaviest, is_within, stays_down, is_after, is_still_low, is_highest, rise_of,
+  agrees,
 }
 
 pub data Point { clients: Load, useful_throughput: F64 }
@@ -17,9 +18,11 @@ pub data Measured { clients: Int, useful_throughput: F64, fall: Int }
 // Where the curve is highest, unless the measurements rule that out.
 pub type Peak =
   // It's among the fitted loads, and throughput was measured to be high near it and to fall later.
+  // Its own throughput is within the tolerance of the best that was measured.
   | confirmed(Point)
   // It's among the fitted loads, but the measurements don't bear it out. The curve can only follow
-  // a sharp plateau by bending downward, so this may be one.
+  // a sharp plateau by bending downward, so this may be one. It may also be a true peak between
+  // widely spaced loads.
   | unconfirmed(Point)
   // It's above or below all the fitted loads.
   | extrapolated(Point)
@@ -151,6 +154,7 @@ pub fn of(
   claim if result is :confirmed(at) | :unconfirmed(at) {
     (result is :confirmed(_))
       == (measured is some(best)
+        and agrees(best.useful_throughput, at.useful_throughput, tolerance)
         and has_neighbor_reaching((1.0 - tolerance) * best.useful_throughput, at.clients, fitted))
   }
 
@@ -160,11 +164,30 @@ pub fn of(
   }
 
   point = top else return :absent
+  labeled(point, fitted, measured, tolerance)
+}
+
+// Says how far the measurements support the curve's own peak.
+fn labeled(point: Point, fitted: [Level], measured: Measured?, tolerance: Tolerance) -> Peak {
+  claim match result {
+    :confirmed(at) | :unconfirmed(at) => identical(at, point) and is_within(at.clients, fitted)
+    :extrapolated(at) => identical(at, point) and not is_within(at.clients, fitted)
+    else => false
+  }
+
+  claim if result is :confirmed(at) | :unconfirmed(at) {
+    (result is :confirmed(_))
+      == (measured is some(best)
+        and agrees(best.useful_throughput, at.useful_throughput, tolerance)
+        and has_neighbor_reaching((1.0 - tolerance) * best.useful_throughput, at.clients, fitted))
+  }
+
   below =
     fitted.last_where(level => F64(level.clients) <= point.clients) else return :extrapolated(point)
   above = fitted.first_where(level => F64(level.clients) >= point.clients)
     else return :extrapolated(point)
   best = measured?.useful_throughput else return :unconfirmed(point)
+  if not point.useful_throughput.is_near(best, tolerance * best) { return :unconfirmed(point) }
   if falls_short(below, best, tolerance) and falls_short(above, best, tolerance) {
     return :unconfirmed(point)
   }

@@ -29,18 +29,33 @@ test "a peak with no measured fall after it is unconfirmed" {
 test "a peak that's far from the best measurements is unconfirmed" {
   expect label(humped, measured([(4, 880.0), (8, 500.0), (20, 600.0), (64, 900.0), (128, 100.0)]))
     is :unconfirmed(_)
+
+  // Here the best has the peak's throughput, but it's at another load.
+  expect label(humped, measured([(4, 820.0), (8, 500.0), (20, 600.0), (64, 825.0), (128, 100.0)]))
+    is :unconfirmed(_)
+}
+
+// The curve's top is 825.8/s, which is 5% above 786.5/s and 5% below 869.3/s.
+test "a confirmed peak's throughput is within the tolerance of the best, on both sides" {
+  expect label(humped, measured([(1, 100.0), (16, each(786.6, 869.2)), (64, 100.0)]))
+    is :confirmed(_)
+  expect label(humped, measured([(1, 100.0), (16, each(786.4, 869.4)), (64, 100.0)]))
+    is :unconfirmed(_)
 }
 
 test "a peak that's exactly at the fall gives way to the measured one" {
   expect label(humped, measured([(1, 100.0), (8, 600.0), (16, 300.0)]))
     == :measured(Measured { clients: 8, useful_throughput: 600.0, fall: 16 })
-  expect label(humped, measured([(1, 100.0), (8, 600.0), (17, 300.0)])) is :confirmed(_)
+  expect label(humped, measured([(1, 100.0), (8, 600.0), (17, 300.0)])) is :unconfirmed(_)
+  expect label(humped, measured([(1, 100.0), (8, 800.0), (17, 300.0)])) is :confirmed(_)
 }
 
 test "so does one that's exactly at the rise" {
   expect label(humped, measured([(1, 100.0), (16, 500.0), (20, 600.0), (64, 300.0)]))
     == :measured(Measured { clients: 20, useful_throughput: 600.0, fall: 64 })
   expect label(humped, measured([(1, 100.0), (15, 500.0), (20, 600.0), (64, 300.0)]))
+    is :unconfirmed(_)
+  expect label(humped, measured([(1, 100.0), (15, 500.0), (20, 800.0), (64, 300.0)]))
     is :confirmed(_)
 }
 

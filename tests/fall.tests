@@ -37,7 +37,7 @@ test "a dip isn't the fall if throughput recovers to within the tolerance" {
 
 test "a curve that follows the fall keeps its peak" {
   expect peak_line(examine(base() + [collapsed(64, 100.0)]))
-    == "Peak: about 1780/s at a load of 36.4. More clients appear to hurt."
+    == "Peak (unconfirmed): about 1780/s at a load of 36.4. The measurements don't bear it out."
 }
 
 test "an extrapolated peak stands only if it's before the fall" {
