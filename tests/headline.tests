@@ -35,7 +35,11 @@ test "with no goal, the headline has the runs, the peak and the limit" {
 
 test "with a goal, it has the capacity, which is the estimate if there's one" {
   expect headline(nightly(), within(0.02))
-    == "runs: 4 used, 1 excluded; peak: 1145/s at a load of 40.1; capacity: 18 clients; limit: cpu"
+    == "runs: 4 used, 1 excluded; peak: 1145/s at a load of 40.1; capacity: 18 clients (doubtful); limit: cpu"
+  expect "{examine(nightly(), within(0.02))}".lines().last_items(2) == [
+    "  A straight line between those two loads gives an estimate of 18 clients.",
+    "  A run at 16 clients was excluded, so distrust that number.",
+  ]
 }
 
 test "with no estimate, the capacity is the load up to which the goal was met" {
