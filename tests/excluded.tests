@@ -2,7 +2,7 @@
 
 import scaling { Goal, Options, Report, Run, examine }
 
-import ../src/samples { failing, steady, using }
+import ../src/samples { failing, hung, steady, using }
 
 fn within(response_seconds: F64) -> Options { Options { goal: Goal { response_seconds } } }
 
@@ -32,4 +32,52 @@ test "the run has to be above the load that met the goal, and not above the boun
   expect report.headline()
     == "runs: 1 used, 1 excluded; peak: unknown; capacity: 246 clients (extrapolation); limit: not found"
   expect "{report}".ends_with("to hold beyond 246 clients.")
+}
+
+type Clients = Int where -1 <= it <= 50
+type Flaw = too_slow | overfull | not_a_number | other_pause | hang_with_none_in_progress
+data Spoiled { clients: Clients, flaw: Flaw }
+
+fn Spoiled.run(self) -> Run {
+  run = steady(@clients, 1000.0)
+  match @flaw {
+    :too_slow => Run { ..run, response_seconds: 9.0 }
+    :overfull => using(run, [("cpu", 2.0)])
+    :not_a_number => failing(run, F64.nan())
+    :other_pause => Run {
+      ..steady(@clients, F64(@clients)),
+      response_seconds: 0.0,
+      pause_seconds: 1.0,
+    }
+    :hang_with_none_in_progress => Run { ..hung(@clients), in_progress: 0.0 }
+  }
+}
+
+test "a capacity that reaches any excluded run has a warning, and nothing else changes" (
+  spoiled: [Spoiled; 3],
+) {
+  // These give none met, an estimate, no estimate, a bound and no bound.
+  (heaviest, seconds, met, capacity) = each(
+    (steady(40, 1000.0), 0.005, 0, 0),
+    (steady(40, 1000.0), 0.03, 10, 30),
+    (failing(steady(40, 1000.0), 100.0), 0.03, 10, 10),
+    (using(steady(20, 1000.0), [("cpu", 1.0)]), 0.04, 20, 40),
+    (steady(20, 1000.0), 0.04, 20, 20),
+  )
+
+  sound = [steady(1, 100.0), steady(10, 1000.0), heaviest]
+  plain = examine(sound, within(seconds))
+  report = examine(sound + spoiled.map(one => one.run()), within(seconds))
+  expect report.findings[3..].all(finding => finding.verdict is :excluded(_))
+  expect Report { ..report, findings: plain.findings } == plain
+
+  reached = spoiled.map(one => one.clients).filter(load => met < load <= capacity).min()
+  var ending: Text = "{plain}".cut_text("\nGoal: ").1 else panic("it has a goal")
+  var headline = plain.headline().replace("0 excluded", "3 excluded")
+  if reached is some(load) {
+    ending.add("\n  A run at {load} clients was excluded, so distrust that number.")
+    headline = headline.replace("; limit", " (doubtful); limit")
+  }
+
+  expect "{report}".ends_with(ending) and report.headline() == headline
 }
