@@ -5,7 +5,7 @@ None.
 
 ## Rules that must always hold
 1. None of my runs goes missing. Each is either used, or excluded with a named inconsistency.
-2. A run is used only if its numbers can all be true, and an excluded run has no say in the conclusions.
+2. A run is used only if its numbers can all be true, and an excluded run has no say in the conclusions, but for the warning on an estimate or a bound that reaches its load.
 3. Failed requests never count as useful throughput.
 4. A peak outside the loads that I measured is labeled as extrapolation.
 5. No curve is fitted from fewer than three distinct loads, however often each was repeated.

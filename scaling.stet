@@ -21,7 +21,7 @@ import ./src/rules {
   has_demands_of, has_neighbor_reaching, is_peak_of, is_before, is_best, is_fall,
   is_from_best_to_heaviest, stays_down, is_true_of, is_within, is_rounded_from, mean_successes,
   is_sound_hang, is_still_low, is_after, rise_of, are_passed_over, has_service_of, is_cap_of,
-  promises_more, is_answer_of, misses, reaches, is_highest, agrees,
+  promises_more, is_answer_of, misses, reaches, is_highest, agrees, is_guessed,
 }
 import ./src/run as input
 import ./src/summary
@@ -108,6 +108,32 @@ pub data Report {
 
 Report is Shown {
   fn text(self) -> Text { summary.of(self) }
+}
+
+// The lightest load at which a run was excluded, above the load up to which the goal was met and at
+// or below the estimate or the bound. If there's one, distrust that number.
+pub fn Report.excluded_within_capacity(self) -> Int? {
+  claim if result is some(load) {
+    is_guessed(load, @answer)
+      and @findings.any(finding => finding.verdict is :excluded(_) and finding.run.clients == load)
+  }
+
+  claim every finding in @findings {
+    if finding.verdict is :excluded(_) and is_guessed(finding.run.clients, @answer) {
+      result is some(load) and load <= finding.run.clients
+    }
+  }
+
+  (met, guess) = match try @answer {
+    :between(met, _, estimate) => (met, try estimate)
+    :all_met(heaviest, bound) => (heaviest, try bound?.clients)
+    :unknown | :none_met(_) => return none
+  }
+
+  @findings
+    .filter_map(finding => if finding.verdict is :excluded(_) { finding.run.clients } else { none })
+    .filter(load => met < load <= guess)
+    .min()
 }
 
 // The result in one line, with no line break at its end. For example:

@@ -8,6 +8,7 @@ import ./words { clients, name, number }
 pub fn of(report: Report) -> Text {
   var text = "runs: {run_counts(report.findings)}; peak: {peak(report)}"
   if report.answer is some(found) { text.add("; capacity: {capacity(found)}") }
+  if report.excluded_within_capacity() is not none { text.add(" (doubtful)") }
 
   // This comes last, since a name may have a semicolon.
   "{text}; limit: {limit(report.bottleneck)}"

@@ -677,3 +677,12 @@ pub spec fn reaches(answer: Answer, load: Int) -> Bool {
     :all_met(heaviest, bound) => heaviest >= load or (bound is some(most) and most.clients >= load)
   }
 }
+
+// Says whether an estimate or a bound reaches a load that the goal wasn't measured to be met up to.
+pub spec fn is_guessed(load: Int, answer: Answer?) -> Bool {
+  match answer {
+    some(:between(met, _, some(estimate))) => met < load <= estimate
+    some(:all_met(heaviest, some(bound))) => heaviest < load <= bound.clients
+    else => false
+  }
+}

@@ -15,7 +15,7 @@ pub fn of(report: Report) -> Text {
   sections.push(fit(report.fit, report.levels, report.fall) + overshoot(report))
   if report.decline is some(found) { sections.push(decline(found)) }
   if report.goal is some(wanted) and report.answer is some(found) {
-    sections.push("{goal(wanted)}\n  {answer(found)}")
+    sections.push("{goal(wanted)}\n  {answer(found)}{excluded_warning(report)}")
   }
 
   sections.join("\n\n")
@@ -207,6 +207,11 @@ fn answer(found: Answer) -> Text {
       text
     }
   }
+}
+
+fn excluded_warning(report: Report) -> Text {
+  load = report.excluded_within_capacity() else return ""
+  "\n  A run at {clients(load)} was excluded, so distrust that number."
 }
 
 fn miss(missed: Miss) -> Text {

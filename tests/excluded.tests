@@ -72,6 +72,8 @@ test "a capacity that reaches any excluded run has a warning, and nothing else c
   expect Report { ..report, findings: plain.findings } == plain
 
   reached = spoiled.map(one => one.clients).filter(load => met < load <= capacity).min()
+  expect report.excluded_within_capacity() == reached
+
   var ending: Text = "{plain}".cut_text("\nGoal: ").1 else panic("it has a goal")
   var headline = plain.headline().replace("0 excluded", "3 excluded")
   if reached is some(load) {

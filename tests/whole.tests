@@ -250,7 +250,8 @@ fn between(text: Str, start: Str, end: Str) -> Text? {
 fn headline_from(printed: Str) -> Text {
   text = "{printed}\n"
   runs = between(text, "Runs: ", "\n") else panic("every report counts its runs")
-  capacity = if text.contains("\nGoal: ") { "capacity: {capacity_from(text)}; " } else { "" }
+  doubt = if text.contains("so distrust that number.") { " (doubtful)" } else { "" }
+  capacity = if text.contains("\nGoal: ") { "capacity: {capacity_from(text)}{doubt}; " } else { "" }
   limit = if text.contains("\nLimiting resource: cpu, ") { "cpu" } else { "not found" }
   "runs: {runs}; peak: {peak_from(text)}; {capacity}limit: {limit}"
 }
