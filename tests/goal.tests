@@ -91,10 +91,14 @@ test "fast failures don't meet a goal" {
     == :between(8, miss(16, [:too_slow, :too_many_failed]), none)
 }
 
-test "repeats are judged together, and the answer needs no curve" {
+test "repeats are judged together and each by itself, and the answer needs no curve" {
   runs = [steady(8, 400.0), steady(8, 800.0), steady(16, 900.0)]
   expect examine(runs).fit == :too_few_loads(2)
-  expect answer(runs, within(0.014)) == :between(8, miss(16, [:too_slow]), 9)
+  expect answer(runs, within(0.014)) == :none_met(miss(8, [:too_slow]))
+
+  // The slower run at 8 took 20 ms, which is within this tolerance of the goal.
+  expect answer(runs, Options { ..within(0.014), tolerance: 0.5 })
+    == :between(8, miss(16, [:too_slow]), 9)
 
   apart = Run {
     ..failing(steady(10, 1000.0), 500.0),
@@ -103,7 +107,33 @@ test "repeats are judged together, and the answer needs no curve" {
   }
 
   expect answer([steady(10, 1000.0), apart], within(0.014))
-    == :none_met(miss(10, [:too_many_failed]))
+    == :none_met(miss(10, [:too_slow, :too_many_failed]))
+}
+
+test "a stalled repeat is too slow, though its level isn't, so there's no estimate" {
+  runs = base() + [steady(32, 0.5)]
+  expect examine(runs).levels[3].response_seconds == 0.0323968615540
+  expect answer(runs, within(0.05)) == :between(16, miss(32, [:too_slow]), none)
+}
+
+test "a repeat in which everything timed out misses just for its failures" {
+  response_seconds = each(F64.nan(), 64.0)
+  dead = Run { ..failing(steady(32, 0.5), 0.5), response_seconds, failure_seconds: 64.0 }
+  expect answer(base() + [dead], within(0.05)) == :between(16, miss(32, [:too_many_failed]), none)
+}
+
+test "a repeat has to miss by more than the tolerance" {
+  expect answer(base() + [steady(32, 625.0)], within(0.05)) == :all_met(32, none)
+  expect answer(base() + [steady(32, 609.0)], within(0.05))
+    == :between(16, miss(32, [:too_slow]), none)
+  expect answer(base() + [failing(steady(32, 1000.0), 10.4)], within(0.05)) == :all_met(32, none)
+  expect answer(base() + [failing(steady(32, 1000.0), 10.6)], within(0.05))
+    == :between(16, miss(32, [:too_many_failed]), none)
+}
+
+test "if the level is too slow as well, the estimate comes from the level's time" {
+  expect answer([steady(10, 1000.0), steady(30, 1500.0), steady(30, 500.0)], within(0.02))
+    == :between(10, miss(30, [:too_slow]), 20)
 }
 
 test "a hang misses the goal, even beside a good repeat" {
