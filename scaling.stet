@@ -21,7 +21,7 @@ import ./src/rules {
   has_demands_of, has_neighbor_reaching, is_peak_of, is_before, is_best, is_fall,
   is_from_best_to_heaviest, stays_down, is_true_of, is_within, is_rounded_from, mean_successes,
   is_sound_hang, is_still_low, is_after, rise_of, are_passed_over, has_service_of, is_cap_of,
-  promises_more, is_answer_of, misses, reaches, is_highest, agrees, is_guessed,
+  promises_more, is_answer_of, misses, reaches, is_highest, agrees, is_guessed, lapses_for,
 }
 import ./src/run as input
 import ./src/summary
@@ -361,6 +361,16 @@ pub fn examine(runs: [Run], options: Options = Options {}) -> Report {
     }
   } by {
     loads.hangs_are_marked(result.levels, usable)
+  }
+
+  // Nor at or beyond a run that missed it by more than the tolerance, whatever its repeats did.
+  claim if options.goal is some(goal) and result.answer is some(found) {
+    every run in usable {
+      if lapses_for(:too_slow, run, goal, options.tolerance)
+          or lapses_for(:too_many_failed, run, goal, options.tolerance) {
+        not reaches(found, run.clients)
+      }
+    }
   }
 
   // There's never a bound once useful throughput has fallen and stayed down.

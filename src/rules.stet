@@ -590,6 +590,17 @@ spec fn is_clearly_over(number: F64, limit: F64) -> Bool {
   number > limit and not is_rounded_from(number, limit)
 }
 
+// Says whether a run by itself is over one of the goal's limits by more than the tolerance.
+pub spec fn lapses_for(reason: Reason, run: Run, goal: Goal, tolerance: F64) -> Bool {
+  match reason {
+    :too_slow => timed_by_response(run) != 0.0
+      and run.response_seconds > (1.0 + tolerance) * goal.response_seconds
+    :too_many_failed => run.requests_per_second != 0.0
+      and run.failures_per_second / run.requests_per_second > (1.0 + tolerance) * goal.failed_share
+    :hang => false
+  }
+}
+
 pub spec fn misses(level: Level, goal: Goal) -> Bool {
   must_miss_for(:too_slow, level, goal)
     or must_miss_for(:too_many_failed, level, goal)
