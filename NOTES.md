@@ -21,6 +21,7 @@ None.
 15. Every number in the headline is one that the full report gives.
 16. I'm never given a bound after useful throughput was measured to fall and stay down.
 17. A confirmed peak's throughput is within the tolerance of the best that I measured.
+18. My goal is never met, estimated or bounded at or beyond a load where a used run missed it by more than the tolerance.
 
 ## Other rules
 - The curve is the Universal Scalability Law, whose three parameters are one client's throughput, contention and coordination.
@@ -33,7 +34,7 @@ None.
 - A hang is a run that finished no requests. It counts wherever one in which everything failed does. Its own pause still has to be a sound number, and can be the one that prevails.
 - A hang has the doubt that a demand exceeds the response time if more of a resource's cores, disks or connections were busy than it had clients.
 - The prevailing pause is one of the consistent runs' own: the one that the most of them fit, and the shortest in a tie, however few runs really had it. A run fits a pause that's off by no more than the tolerance times the interval between a client's requests.
-- Repeats of a load are averaged before anything is concluded, so a resource is saturated only if its mean utilization at a load is.
+- Repeats of a load are averaged before anything is concluded, so a resource is saturated only if its mean utilization at a load is. A goal also judges each run by itself.
 - Among equally busy resources, the one that's named is at the lighter load, and then first by name.
 - A resource is listed as passed over even if that happened at a heavier load than the limit's.
 - Each load has the same weight in the fit, however often it was repeated. A load at which everything failed isn't fitted, and counts toward neither the three loads nor the measured range. It does count toward the rise, the decline and the fall.

@@ -335,23 +335,25 @@ pub fn examine(runs: [Run], options: Options = Options {}) -> Report {
       and result.cap is some(lowest)
       and promises_more(peak, (1.0 + options.tolerance) * lowest.ceiling))
 
-  // A goal gets the answer that the levels, the cap and the pause give, and there's none without
-  // one. The cap doesn't count after a fall.
+  // A goal gets the answer that the levels, their runs, the cap and the pause give, and there's
+  // none without one. The cap doesn't count after a fall.
   claim identical(result.goal, options.goal) and (result.answer is none) == (options.goal is none)
   claim if options.goal is some(goal) and result.answer is some(found) {
     is_answer_of(
       found,
       goal,
       result.levels,
+      usable,
       if has_fallen { none } else { result.cap },
       result.pause_seconds,
+      options.tolerance,
     )
   }
 
   // It's never met, estimated or bounded at or beyond a load that missed it, or a run that hung.
   claim if options.goal is some(goal) and result.answer is some(found) {
     every level in result.levels {
-      if misses(level, goal) { not reaches(found, level.clients) }
+      if misses(level, usable, goal, options.tolerance) { not reaches(found, level.clients) }
     }
   }
 
@@ -433,7 +435,9 @@ pub fn examine(runs: [Run], options: Options = Options {}) -> Report {
 
   // A bound supposes that throughput can rise to the cap, and a decline shows that it doesn't.
   reachable_cap = if decline is none { cap } else { none }
-  answer = options.goal.map(goal => goals.answer(goal, levels, reachable_cap, pause_seconds))
+  answer = options.goal.map(
+    goal => goals.answer(goal, levels, used, reachable_cap, pause_seconds, options.tolerance)
+  )
 
   curve: Curve? = if fit is :fitted(fitted, _) { fitted } else { none }
   findings = runs.map(run => {

@@ -1,11 +1,15 @@
-// Says how many clients can be served within a goal. It reads the levels, and needs no curve.
+// Says how many clients can be served within a goal. It reads the levels and their runs, and needs
+// no curve.
 
+import ./audit { Tolerance }
 import ./cap { Cap }
 import ./levels { Level }
 import ./rounding { rounded, rounded_down }
 import ./rules {
   are_reasons_of, are_well_formed, is_answer_of, is_bound_of, is_estimate_of, misses, reaches,
+  lapses_for, has_lapse,
 }
+import ./run { Run }
 
 const largest_bound = 1_000_000_000_000_000_000
 
@@ -34,18 +38,30 @@ pub type Answer =
   // The lightest load missed the goal, so no heavier one counts.
   | none_met(Miss)
   // Every load up to `met` met the goal, and the next one missed it. There's an estimate if that
-  // one was only too slow. It's a guess, from `met` to just below the load that missed.
+  // one was only too slow, and its own response time was. It's a guess, from `met` to just below
+  // the load that missed.
   | between(met: Int, missed: Miss, estimate: Int?)
   // There's a bound if the report has a cap, a pause and no decline, unless it would be above 1e18.
   | all_met(heaviest: Int, bound: ExtrapolatedBound?)
 
-// The levels go from the lightest to the heaviest.
-pub fn answer(goal: Goal, levels: [Level], cap: Cap?, pause_seconds: F64?) -> Answer {
+// The loads at which some run missed the goal by more than the tolerance. A level can't show that,
+// since a run that stalls finishes too few requests to move its numbers.
+data Lapses { too_slow: Set<Int>, too_many_failed: Set<Int> }
+
+// The levels are those of the runs, and go from the lightest to the heaviest.
+pub fn answer(
+  goal: Goal,
+  levels: [Level],
+  runs: [Run],
+  cap: Cap?,
+  pause_seconds: F64?,
+  tolerance: Tolerance,
+) -> Answer {
   proved require are_well_formed(levels), levels.all(level => level.clients >= 1)
 
-  claim is_answer_of(result, goal, levels, cap, pause_seconds)
+  claim is_answer_of(result, goal, levels, runs, cap, pause_seconds, tolerance)
   claim every level in levels {
-    if misses(level, goal) { not reaches(result, level.clients) }
+    if misses(level, runs, goal, tolerance) { not reaches(result, level.clients) }
   }
 
   claim every load: Int {
@@ -55,30 +71,66 @@ pub fn answer(goal: Goal, levels: [Level], cap: Cap?, pause_seconds: F64?) -> An
   }
 
   heaviest = levels.last() else return :unknown
-  at = levels.find_where(level => not reasons_to_miss(level, goal).is_empty())
+  lapses = lapses_of(runs, goal, tolerance)
+  prove every level in levels {
+    if reasons_to_miss(level, lapses, goal) returns reasons {
+      are_reasons_of(reasons, level, runs, goal, tolerance)
+    }
+  }
+
+  at = levels.find_where(level => not reasons_to_miss(level, lapses, goal).is_empty())
     else return :all_met(heaviest.clients, bound(heaviest.clients, goal, cap, pause_seconds))
-  missed = Miss { clients: levels[at].clients, reasons: reasons_to_miss(levels[at], goal) }
+  missed = Miss { clients: levels[at].clients, reasons: reasons_to_miss(levels[at], lapses, goal) }
   if at == 0 { return :none_met(missed) }
   met = levels[at - 1]
-  if missed.reasons != [:too_slow] { return :between(met.clients, missed, none) }
+  if missed.reasons != [:too_slow] or not is_too_slow(levels[at], goal) {
+    return :between(met.clients, missed, none)
+  }
+
   :between(met.clients, missed, estimate(met, levels[at], goal))
 }
 
-fn reasons_to_miss(level: Level, goal: Goal) -> List<Reason> {
-  claim are_reasons_of(result, level, goal)
-
-  var found = List<Reason>()
-  if level.response_seconds is some(seconds) and is_over(seconds, goal.response_seconds) {
-    found.push(:too_slow)
+fn lapses_of(runs: [Run], goal: Goal, tolerance: Tolerance) -> Lapses {
+  claim every load: Int {
+    result.too_slow.has(load) == has_lapse(:too_slow, load, runs, goal, tolerance)
+      and result.too_many_failed.has(load)
+        == has_lapse(:too_many_failed, load, runs, goal, tolerance)
   }
 
-  // A limit can round up to one, but none allows every request to fail.
-  if level.failed_share is some(share) and (share == 1.0 or is_over(share, goal.failed_share)) {
+  longest = (1.0 + tolerance) * goal.response_seconds
+  largest_share = (1.0 + tolerance) * goal.failed_share
+  var found = Lapses { too_slow: Set(), too_many_failed: Set() }
+  for run in runs {
+    if run.response_rate() != 0.0 and run.response_seconds > longest {
+      found.too_slow.add(run.clients)
+    }
+
+    if not run.is_hang() and run.failures_per_second / run.requests_per_second > largest_share {
+      found.too_many_failed.add(run.clients)
+    }
+  }
+
+  found
+}
+
+fn reasons_to_miss(level: Level, lapses: Lapses, goal: Goal) -> List<Reason> {
+  var found = List<Reason>()
+  if is_too_slow(level, goal) or lapses.too_slow.has(level.clients) { found.push(:too_slow) }
+  if has_too_many_failed(level, goal) or lapses.too_many_failed.has(level.clients) {
     found.push(:too_many_failed)
   }
 
   if level.has_hang { found.push(:hang) }
   found
+}
+
+fn is_too_slow(level: Level, goal: Goal) -> Bool {
+  level.response_seconds is some(seconds) and is_over(seconds, goal.response_seconds)
+}
+
+// A limit can round up to one, but none allows every request to fail.
+fn has_too_many_failed(level: Level, goal: Goal) -> Bool {
+  level.failed_share is some(share) and (share == 1.0 or is_over(share, goal.failed_share))
 }
 
 // A level's number that was rounded up still equals a limit such as 2/3.

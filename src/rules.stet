@@ -601,47 +601,84 @@ pub spec fn lapses_for(reason: Reason, run: Run, goal: Goal, tolerance: F64) -> 
   }
 }
 
-pub spec fn misses(level: Level, goal: Goal) -> Bool {
+pub spec fn has_lapse(reason: Reason, load: Int, runs: [Run], goal: Goal, tolerance: F64) -> Bool {
+  runs.any(run => run.clients == load and lapses_for(reason, run, goal, tolerance))
+}
+
+pub spec fn misses(level: Level, runs: [Run], goal: Goal, tolerance: F64) -> Bool {
   must_miss_for(:too_slow, level, goal)
     or must_miss_for(:too_many_failed, level, goal)
     or must_miss_for(:hang, level, goal)
+    or has_lapse(:too_slow, level.clients, runs, goal, tolerance)
+    or has_lapse(:too_many_failed, level.clients, runs, goal, tolerance)
 }
 
-pub spec fn are_reasons_of(reasons: [Reason], level: Level, goal: Goal) -> Bool {
-  reasons.all(reason => may_miss_for(reason, level, goal)) and every reason: Reason {
-    if must_miss_for(reason, level, goal) { reasons.has(reason) }
-  }
+pub spec fn are_reasons_of(
+  reasons: [Reason],
+  level: Level,
+  runs: [Run],
+  goal: Goal,
+  tolerance: F64,
+) -> Bool {
+  reasons.all(
+    reason => may_miss_for(reason, level, goal)
+      or has_lapse(reason, level.clients, runs, goal, tolerance)
+  )
+    and every reason: Reason {
+      if must_miss_for(reason, level, goal)
+          or has_lapse(reason, level.clients, runs, goal, tolerance) {
+        reasons.has(reason)
+      }
+    }
 }
 
 // Says whether a level missed the goal for just these reasons, and no lighter one missed it.
-spec fn is_first_miss(missed: Miss, levels: [Level], goal: Goal) -> Bool {
+spec fn is_first_miss(
+  missed: Miss,
+  levels: [Level],
+  runs: [Run],
+  goal: Goal,
+  tolerance: F64,
+) -> Bool {
   missed.reasons.size > 0
     and levels.any(
-      level => level.clients == missed.clients and are_reasons_of(missed.reasons, level, goal)
+      level => level.clients == missed.clients
+        and are_reasons_of(missed.reasons, level, runs, goal, tolerance)
     )
-    and levels.all(level => level.clients >= missed.clients or not misses(level, goal))
+    and levels.all(
+      level => level.clients >= missed.clients or not misses(level, runs, goal, tolerance)
+    )
 }
 
 pub spec fn is_answer_of(
   answer: Answer,
   goal: Goal,
   levels: [Level],
+  runs: [Run],
   cap: Cap?,
   pause: F64?,
+  tolerance: F64,
 ) -> Bool {
   opaque
   match answer {
     :unknown => levels.size == 0
-    :none_met(missed) =>
-      is_first_miss(missed, levels, goal) and levels.first()?.clients == missed.clients
-    :between(met, missed, estimate) => is_first_miss(missed, levels, goal)
-      and (estimate is not none) == missed.reasons.all(reason => reason is :too_slow)
-      and any i in 1..levels.size {
+    :none_met(missed) => is_first_miss(missed, levels, runs, goal, tolerance)
+      and levels.first()?.clients == missed.clients
+    :between(met, missed, estimate) => {
+      is_only_slow = missed.reasons.all(reason => reason is :too_slow)
+      is_first_miss(missed, levels, runs, goal, tolerance) and any i in 1..levels.size {
         levels[i - 1].clients == met
           and levels[i].clients == missed.clients
-          and if estimate is some(load) { is_estimate_of(load, levels[i - 1], levels[i], goal) }
+          and if estimate is some(load) {
+            is_only_slow
+              and may_miss_for(:too_slow, levels[i], goal)
+              and is_estimate_of(load, levels[i - 1], levels[i], goal)
+          } else {
+            not (is_only_slow and must_miss_for(:too_slow, levels[i], goal))
+          }
       }
-    :all_met(heaviest, bound) => levels.all(level => not misses(level, goal))
+    }
+    :all_met(heaviest, bound) => levels.all(level => not misses(level, runs, goal, tolerance))
       and levels.last()?.clients == heaviest
       and is_bound_of(bound, heaviest, goal, cap, pause)
   }
