@@ -28,10 +28,10 @@ test "if nothing finished, no client is pausing" {
     == [:in_progress_mismatch(Mismatch { reported: 25.0, implied: 100.0 })]
 }
 
-test "a hang's other numbers are checked like any run's" {
+test "a hang's other numbers are checked like any run's, but for its pause" {
   hang = Run { ..paused(), requests_per_second: 0.0, response_seconds: F64.nan() }
   expect audit(Run { ..hang, clients: 0 }) == [:bad_number(:clients)]
-  expect audit(Run { ..hang, pause_seconds: F64.nan() }) == [:bad_number(:pause_seconds)]
+  expect audit(Run { ..hang, pause_seconds: F64.nan() }) == []
   expect audit(Run { ..hang, in_progress: -1.0 }) == [:bad_number(:in_progress)]
   expect audit(Run { ..hang, failures_per_second: 1.0 }) == [:more_failures_than_requests]
   expect audit(using(hang, [("cpu", 85.0)])) is [:over_capacity(_)]

@@ -1,6 +1,6 @@
 // Tries runs in which nothing finished, and times that are the mean of no requests.
 
-import scaling { Measured, Mismatch, Report, Run, examine }
+import scaling { Goal, Measured, Mismatch, Options, Report, Run, examine }
 
 import ../src/samples { failing, hung, steady, using }
 
@@ -43,6 +43,18 @@ test "all of a hang's clients are waiting" {
   expect report.findings[4].verdict
     == :excluded([:in_progress_mismatch(Mismatch { reported: 0.0, implied: 64.0 })])
   expect report.fit is :fitted(_, :absent)
+}
+
+test "a hang isn't excluded for its pause" {
+  hang = Run { ..hung(64), response_seconds: F64.nan(), pause_seconds: each(F64.nan(), -1.0) }
+  expect examine(base() + [hang], Options { goal: Goal { response_seconds: 0.05 } }).headline()
+    == "runs: 5 used, 0 excluded; peak: 1975/s at a load of 32; capacity: 32 clients; limit: not found"
+}
+
+test "if only hangs are used, the report has no pause" {
+  excluded = each<List<Run>>([], [Run { ..steady(8, 700.0), clients: 0 }])
+  report = examine([Run { ..hung(64), pause_seconds: 1.0 }] + excluded)
+  expect report.findings[0].verdict is :used(_) and report.pause_seconds is none
 }
 
 test "a time that covers no requests is ignored" {
