@@ -34,12 +34,11 @@ pub spec fn traffic_can_be_true(run: Run, tolerance: F64) -> Bool {
 }
 
 // Says whether nothing finished in a run, and none of its other numbers is wrong. Its response
-// time and its failure time may hold anything, and its pause needn't be like any other run's.
+// time, its failure time and its pause may hold anything.
 pub spec fn is_sound_hang(run: Run, tolerance: F64) -> Bool {
   run.requests_per_second == 0.0
     and run.failures_per_second == 0.0
     and run.clients >= 1
-    and is_measurement(run.pause_seconds)
     and resources_can_be_true(run.resources, tolerance)
     and (if run.in_progress is some(count) {
       is_measurement(count) and agrees(count, F64(run.clients), tolerance)

@@ -2,7 +2,7 @@
 
 import scaling { Goal, Measured, Mismatch, Options, Report, Run, examine }
 
-import ../src/samples { failing, hung, steady, using }
+import ../src/samples { failing, hung, pausing, steady, using }
 
 fn base() -> List<Run> {
   [steady(1, 100.0), steady(8, 700.0), steady(16, 1230.0), steady(32, 1975.0)]
@@ -94,6 +94,17 @@ test "a hang is the fall, whatever its times and its pause" (
   expect report.levels[3].useful_throughput == 0.0 and report.fall == clients
   expect not "{report}".contains("NaN") and not "{report}".contains("Infinity")
   expect not "{report}".contains("-0")
+}
+
+type Hundredths = Int where 0 <= it <= 15
+
+// These pauses are close together, so a hang's would often be the one that the most runs fit.
+test "a hang's pause changes nothing" (steps: List<Hundredths>, step: Hundredths, drawn: F64) {
+  pause_seconds = each(F64(step) / 100.0, drawn, F64.nan(), F64.infinity(), -1.0)
+  runs = steps.map(other => pausing(F64(other) / 100.0))
+  report = examine(runs + [Run { ..hung(64), pause_seconds }])
+  expect report.pause_seconds == examine(runs).pause_seconds
+  expect "{report}" == "{examine(runs + [hung(64)])}"
 }
 
 test "the mean of no requests changes nothing" (drawn: F64, has_failed: [Bool; 4]) {
