@@ -31,9 +31,9 @@ None.
 - A number on the very edge of a rule may go either way: one client with a 10 ms response is used at 95/s, and excluded at 105/s. It may also print as the edge, so an unsaturated 89.96% prints as 90%, and a peak at 32.02 clients prints as 32, even if that's the heaviest load or the rise.
 - Runs that differ from the prevailing pause are excluded, since their client counts would be a different kind of load. An option allows them.
 - A run in which every request failed is used if its numbers agree, with a useful throughput of zero, since leaving it out would hide a collapse.
-- A hang is a run that finished no requests. It counts wherever one in which everything failed does. Its own pause still has to be a sound number, and can be the one that prevails.
+- A hang is a run that finished no requests. It counts wherever one in which everything failed does.
 - A hang has the doubt that a demand exceeds the response time if more of a resource's cores, disks or connections were busy than it had clients.
-- The prevailing pause is one of the consistent runs' own: the one that the most of them fit, and the shortest in a tie, however few runs really had it. A run fits a pause that's off by no more than the tolerance times the interval between a client's requests.
+- The prevailing pause is one of the consistent runs' own, and never a hang's: the one that the most of them fit, and the shortest in a tie, however few runs really had it. A run fits a pause that's off by no more than the tolerance times the interval between a client's requests.
 - Repeats of a load are averaged before anything is concluded, so a resource is saturated only if its mean utilization at a load is. A goal also judges each run by itself.
 - Among equally busy resources, the one that's named is at the lighter load, and then first by name.
 - A resource is listed as passed over even if that happened at a heavier load than the limit's.

@@ -80,7 +80,8 @@ pub type Fit =
 pub data Report {
   // One for each run, in the order that they were given.
   findings: List<Finding>,
-  // The pause that the runs were held to. It's none if mixed pauses are allowed or no run is used.
+  // The pause that the runs were held to. It's none if mixed pauses are allowed, or no run is used
+  // but hangs.
   pause_seconds: F64?,
   // One for each client count among the runs that were used, from the lightest to the heaviest.
   levels: List<Level>,
@@ -163,13 +164,13 @@ pub fn examine(runs: [Run], options: Options = Options {}) -> Report {
   }
 
   // The pause is the prevailing one among the runs that can be true, so it never excludes them all.
-  spec consistent = runs.filter(run => can_be_true(run, options.tolerance))
-  claim (result.pause_seconds is none) == (options.allows_mixed_pauses or consistent.size == 0)
-  claim if result.pause_seconds is some(pause) {
-    is_prevailing(pause, consistent, options.tolerance)
+  // A hang's has no say.
+  spec voters = runs.filter(run => has_vote(run, options.tolerance))
+  claim (result.pause_seconds is none) == (options.allows_mixed_pauses or voters.size == 0)
+  claim if result.pause_seconds is some(pause) { is_prevailing(pause, voters, options.tolerance) }
+  claim if runs.any(run => can_be_true(run, options.tolerance)) {
+    result.findings.any(finding => finding.verdict is :used(_))
   }
-
-  claim if consistent.size > 0 { result.findings.any(finding => finding.verdict is :used(_)) }
 
   // No run is accused of anything that isn't true of it.
   claim every finding in result.findings {
@@ -491,17 +492,18 @@ pub proof fn goal_changes_nothing_else(runs: [Run], options: Options) {
 }
 
 fn required_pause(runs: [Run], allows_mixed_pauses: Bool, tolerance: Tolerance) -> F64? {
-  spec voters = runs.filter(run => can_be_true(run, tolerance))
+  spec voters = runs.filter(run => has_vote(run, tolerance))
   claim (result is none) == (allows_mixed_pauses or voters.size == 0)
   claim if result is some(pause) { is_prevailing(pause, voters, tolerance) }
-  claim if voters.size > 0 {
+  claim if runs.any(run => can_be_true(run, tolerance)) {
     runs.any(run => can_be_true(run, tolerance) and is_comparable(run, result, tolerance))
   }
 
   if allows_mixed_pauses { return none }
-  consistent = runs.filter(run => audit.inconsistencies(run, tolerance).is_empty())
-  prove identical(consistent, voters)
-  pauses.prevailing(consistent, tolerance)
+  paused =
+    runs.filter(run => pauses.has_pause(run) and audit.inconsistencies(run, tolerance).is_empty())
+  prove identical(paused, voters)
+  pauses.prevailing(paused, tolerance)
 }
 
 fn reasons_to_exclude(run: Run, pause_seconds: F64?, tolerance: Tolerance) -> List<Inconsistency> {
@@ -520,6 +522,10 @@ fn fit_of(levels: [Level], rise: Int?, measured: Measured?, tolerance: Tolerance
   if productive.size < law.parameter_count { return :too_few_loads(productive.size) }
   curve = law.fit(productive) else return :too_steep
   :fitted(curve, peaks.of(curve, productive, rise, measured, tolerance))
+}
+
+spec fn has_vote(run: Run, tolerance: Tolerance) -> Bool {
+  run.requests_per_second != 0.0 and can_be_true(run, tolerance)
 }
 
 spec fn is_comparable(run: Run, pause_seconds: F64?, tolerance: Tolerance) -> Bool {
@@ -544,7 +550,4 @@ proof fn hang_is_usable(run: Run, pause_seconds: F64?, tolerance: Tolerance) {
   require is_sound_hang(run, tolerance)
 
   claim can_be_true(run, tolerance) and is_comparable(run, pause_seconds, tolerance)
-
-  prove run.requests_per_second * run.pause_seconds == 0.0
-  prove F64(run.clients) + run.requests_per_second * run.pause_seconds == F64(run.clients)
 }

@@ -66,7 +66,10 @@ fn bad_numbers(run: Run) -> List<Inconsistency> {
     found.push(:bad_number(:response_seconds))
   }
 
-  if is_bad(run.pause_seconds) { found.push(:bad_number(:pause_seconds)) }
+  if is_bad_time(run.pause_seconds, run.requests_per_second) {
+    found.push(:bad_number(:pause_seconds))
+  }
+
   if run.failure_seconds is some(x) and is_bad_time(x, run.failures_per_second) {
     found.push(:bad_number(:failure_seconds))
   }

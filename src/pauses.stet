@@ -9,9 +9,12 @@ import ./audit { Tolerance }
 import ./rules { fits_pause, is_prevailing, traffic_can_be_true, votes_for }
 import ./run { Run }
 
+// Nobody pauses in a hang, so what it gives as its pause means nothing.
+pub fn has_pause(run: Run) -> Bool { not run.is_hang() }
+
 // Returns the pause that the most runs fit, the shortest in a tie, or none if there are no runs.
 pub fn prevailing(runs: [Run], tolerance: Tolerance) -> F64? {
-  proved require runs.all(run => traffic_can_be_true(run, tolerance))
+  proved require runs.all(run => traffic_can_be_true(run, tolerance) and has_pause(run))
 
   claim (result is none) == runs.is_empty()
   claim if result is some(pause) { is_prevailing(pause, runs, tolerance) }
@@ -76,8 +79,7 @@ fn longest_fitting(run: Run, tolerance: Tolerance) -> F64 {
 }
 
 // A difference matters in proportion to the time between a client's requests, and not to the pause
-// itself, which may be zero. In a hang that time has no end, though dividing by -0 would negate it.
+// itself, which may be zero.
 fn slack(run: Run, tolerance: Tolerance) -> F64 {
-  if run.is_hang() { return F64.infinity() }
   tolerance * F64(run.clients) / run.requests_per_second
 }

@@ -23,9 +23,9 @@ pub spec fn traffic_can_be_true(run: Run, tolerance: F64) -> Bool {
     and is_measurement(rate)
     and 0.0 <= failures <= rate
     and not is_out_of_range(:response_seconds, run)
-    and is_measurement(run.pause_seconds)
+    and not is_out_of_range(:pause_seconds, run)
     and not is_out_of_range(:failure_seconds, run)
-    and agrees(F64(run.clients), waiting + rate * run.pause_seconds, tolerance)
+    and agrees(F64(run.clients), waiting + pausing_clients(run), tolerance)
     and (if run.in_progress is some(count) {
       is_measurement(count) and agrees(count, waiting, tolerance)
     } else {
@@ -63,7 +63,7 @@ pub spec fn is_true_of(reason: Inconsistency, run: Run, tolerance: F64) -> Bool 
     :bad_number(field) => is_out_of_range(field, run)
     :more_failures_than_requests => run.failures_per_second > run.requests_per_second
     :clients_mismatch(quoted) => {
-      implied = waiting_clients(run) + run.requests_per_second * run.pause_seconds
+      implied = waiting_clients(run) + pausing_clients(run)
       is_mismatch(quoted, F64(run.clients), implied, tolerance)
     }
     :in_progress_mismatch(quoted) =>
@@ -83,7 +83,7 @@ spec fn is_out_of_range(field: Field, run: Run) -> Bool {
     :requests_per_second => not is_measurement(run.requests_per_second)
     :failures_per_second => not is_measurement(run.failures_per_second)
     :response_seconds => timed_by_response(run) != 0.0 and not is_measurement(run.response_seconds)
-    :pause_seconds => not is_measurement(run.pause_seconds)
+    :pause_seconds => run.requests_per_second != 0.0 and not is_measurement(run.pause_seconds)
     :failure_seconds => run.failures_per_second != 0.0
       and run.failure_seconds is some(seconds)
       and not is_measurement(seconds)
@@ -109,6 +109,10 @@ spec fn waiting_clients(run: Run) -> F64 {
   for_responses = if timed == 0.0 { 0.0 } else { timed * run.response_seconds }
   seconds = run.failure_seconds else return for_responses
   for_responses + if failures == 0.0 { 0.0 } else { failures * seconds }
+}
+
+spec fn pausing_clients(run: Run) -> F64 {
+  if run.requests_per_second == 0.0 { 0.0 } else { run.requests_per_second * run.pause_seconds }
 }
 
 // The requests per second that the response time covers.

@@ -13,7 +13,7 @@ pub data Run {
   // The mean, and not a percentile. It's over all requests, unless failure_seconds is given.
   // Either time is ignored if it covers no requests.
   response_seconds: F64,
-  // The mean time from an answer to the same client's next request.
+  // The mean time from an answer to the same client's next request. It's ignored in a hang.
   pause_seconds: F64,
   // The mean response time of failures, for a tool whose response_seconds covers only successes.
   failure_seconds: F64? = none,
@@ -63,5 +63,5 @@ fn waiting(per_second: F64, seconds: F64) -> F64 {
 
 // The number of clients by the same law, since each one is either waiting or pausing.
 pub fn Run.implied_clients(self) -> F64 {
-  @implied_in_progress() + @requests_per_second * @pause_seconds
+  @implied_in_progress() + waiting(@requests_per_second, @pause_seconds)
 }
