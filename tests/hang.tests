@@ -43,6 +43,8 @@ test "all of a hang's clients are waiting" {
   expect report.findings[4].verdict
     == :excluded([:in_progress_mismatch(Mismatch { reported: 0.0, implied: 64.0 })])
   expect report.fit is :fitted(_, :absent)
+  expect "{report}".lines()[1]
+    == "  Excluded: run 5 (64 clients): nothing finished, which implies 64 requests in progress, not 0"
 }
 
 test "a hang isn't excluded for its pause" {
