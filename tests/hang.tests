@@ -98,6 +98,33 @@ test "a hang is the fall, whatever its times and its pause" (
   expect not "{report}".contains("-0")
 }
 
+type Few = Int where 0 <= it <= 4
+
+test "a printed reason gives a product only if that's where its number came from" (
+  clients: Few,
+  rate: Few,
+  seconds: Few,
+  in_progress: Few,
+) {
+  run = Run {
+    ..steady(clients, F64(rate)),
+    response_seconds: F64(seconds),
+    in_progress: F64(in_progress),
+  }
+
+  for line in "{examine([run])}".lines().filter(line => line.contains(" implies ")) {
+    expect line.contains(
+      if rate == 0 {
+        ": nothing finished, which implies {clients} requests in progress, not {in_progress}"
+      } else if line.contains("in progress") {
+        ": throughput x response implies {rate * seconds} requests in progress, not {in_progress}"
+      } else {
+        ": throughput x (response + pause) implies {rate * seconds} clients"
+      }
+    )
+  }
+}
+
 type Hundredths = Int where 0 <= it <= 15
 
 // These pauses are close together, so a hang's would often be the one that the most runs fit.
