@@ -30,7 +30,8 @@ pub type Inconsistency =
   | more_failures_than_requests
   // The client count isn't throughput multiplied by the sum of response time and pause.
   | clients_mismatch(Mismatch)
-  // The work in progress isn't throughput multiplied by response time.
+  // The work in progress isn't throughput multiplied by response time, or in a hang, the client
+  // count.
   | in_progress_mismatch(Mismatch)
   // A resource was busy for more than all of the time.
   | over_capacity(Usage)
@@ -131,6 +132,15 @@ fn in_resources(run: Run, tolerance: Tolerance) -> List<Inconsistency> {
   }
 
   found
+}
+
+// Explains an inconsistency of this run. Its plain text can't tell that the run is a hang.
+pub fn Inconsistency.text_for(self, run: Run) -> Text {
+  if run.is_hang() and self is :in_progress_mismatch(Mismatch { reported, implied }) {
+    return "nothing finished, which implies {words.number(implied)} requests in progress, not {words.number(reported)}"
+  }
+
+  "{self}"
 }
 
 Inconsistency is Shown {

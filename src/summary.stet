@@ -33,7 +33,9 @@ fn runs(findings: [Finding]) -> Text {
     subject = "{label} ({clients(run.clients)})"
     match verdict {
       :used(doubts) => for doubt in doubts { text.add("\n  Suspect, but used: {subject}: {doubt}") }
-      :excluded(reasons) => for reason in reasons { text.add("\n  Excluded: {subject}: {reason}") }
+      :excluded(reasons) => for reason in reasons {
+        text.add("\n  Excluded: {subject}: {reason.text_for(run)}")
+      }
     }
   }
 

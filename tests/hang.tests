@@ -42,6 +42,8 @@ test "all of a hang's clients are waiting" {
   report = examine(base() + [Run { ..using(hung(64), [("pool", 1.0)]), in_progress: 0.0 }])
   expect report.findings[4].verdict
     == :excluded([:in_progress_mismatch(Mismatch { reported: 0.0, implied: 64.0 })])
+  expect report.findings[4].verdict is :excluded([reason])
+    and reason.text_for(report.findings[4].run).starts_with("nothing finished, which implies 64")
   expect report.fit is :fitted(_, :absent)
   expect "{report}".lines()[1]
     == "  Excluded: run 5 (64 clients): nothing finished, which implies 64 requests in progress, not 0"
