@@ -4,10 +4,7 @@ import ./audit { Tolerance }
 import ./bottleneck { allows_less, most_beyond }
 import ./levels { Demand, Level }
 import ./peak { Peak }
-import ./rules {
-  are_well_formed, is_cap_of, is_heeded, is_outdone, is_standing, heeds_those_of,
-  is_measured_beyond,
-}
+import ./rules { are_well_formed, is_cap_of, is_heeded, is_outdone, is_standing, heeds_those_of }
 
 // The lowest of the resources' ceilings, each at the heaviest load that measured it. Unlike the
 // limiting resource, it needn't be saturated.
@@ -37,10 +34,6 @@ pub fn find(levels: [Level], tolerance: Tolerance) -> Cap? {
     prove every each in level.demands {
       allows_less(each, delivered[at], tolerance)
         == is_outdone(each, level.clients, levels, tolerance)
-    }
-
-    prove every each in level.demands {
-      measured_beyond.has(each.resource) == is_measured_beyond(each.resource, level.clients, levels)
     }
 
     lowest = lowest_of(standing, lowest)

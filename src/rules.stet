@@ -537,7 +537,7 @@ spec fn stands(demand: Demand, load: Int, levels: [Level], tolerance: F64) -> Bo
     and not is_measured_beyond(demand.resource, load, levels)
 }
 
-pub spec fn is_measured_beyond(resource: Text, load: Int, levels: [Level]) -> Bool {
+spec fn is_measured_beyond(resource: Text, load: Int, levels: [Level]) -> Bool {
   any level in levels {
     level.clients > load and level.demands.any(demand => demand.resource == resource)
   }
