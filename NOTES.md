@@ -1,7 +1,7 @@
 # Notes
 
 ## Open questions
-None.
+- Should a `Mismatch` say that it's a hang's? The printed report and `text_for(run)` have a hang's own words, but an inconsistency that's printed without its run still says "throughput x response implies". Mending that takes a new field, which could break callers that match or compare a `Mismatch`, so it's left as it was.
 
 ## Rules that must always hold
 1. None of my runs goes missing. Each is either used, or excluded with a named inconsistency.
