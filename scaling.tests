@@ -1,4 +1,4 @@
-import ./src/samples { failing, lawful, pausing, steady, using }
+import ./src/samples { failing, lawful, pausing, steady, steady_with_pause, using }
 
 test "each run gets a verdict, in order" {
   runs = [steady(8, 400.0), Run { ..steady(4, 300.0), clients: 0 }, steady(1, 100.0)]
@@ -20,6 +20,17 @@ test "a run that pauses differently is excluded, unless the test was paced" {
     == [:used([]), :excluded([:pause_differs(2.0)]), :used([])]
   paced = examine(runs, Options { allows_mixed_pauses: true })
   expect paced.findings.all(finding => finding.verdict is :used(_))
+}
+
+test "with mixed pauses, runs with one client count are one level, and otherwise the shorter wins" {
+  runs = [steady(10, 100.0), steady_with_pause(10, 10.0, 0.9)]
+  mixed = examine(runs, Options { allows_mixed_pauses: true })
+  expect mixed.levels.map(
+    level => (level.run_count, level.useful_throughput, level.response_seconds)
+  ) == [(2, 55.0, 0.1)]
+  expect mixed.pause_seconds is none
+  expect "{examine(runs)}".lines()[1]
+    == "  Excluded: run 2 (10 clients): its pause isn't the prevailing 0 s, so its load isn't comparable"
 }
 
 test "inconsistent runs have no vote on the pause" {

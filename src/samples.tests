@@ -13,6 +13,12 @@ pub fn steady(clients: Int, requests_per_second: F64) -> Run {
   }
 }
 
+// The same with a pause, which comes out of the response time.
+pub fn steady_with_pause(clients: Int, requests_per_second: F64, pause_seconds: F64) -> Run {
+  run = steady(clients, requests_per_second)
+  Run { ..run, response_seconds: run.response_seconds - pause_seconds, pause_seconds }
+}
+
 // The same run, with a utilization for each of these resources.
 pub fn using(run: Run, utilizations: [(Text, F64)]) -> Run {
   Run {

@@ -1,4 +1,4 @@
-import ../scaling { Run, examine }
+import ../scaling { Run, Usage, examine }
 import ./samples { failing, hung, lawful, pausing, steady, using }
 
 fn says(runs: [Run], line: Str) -> Bool { of(examine(runs)).lines().has(line) }
@@ -47,6 +47,35 @@ test "the text tells a saturated resource from the busiest one" {
     [using(steady(2, 10.0), [("cpu", 0.91), ("disk", 1.0)])],
     "  Also saturated: cpu, 91% busy",
   )
+}
+
+test "a reading that isn't saturated may print as the threshold" {
+  expect says(
+    [using(steady(8, 700.0), [("cpu", 0.8996)])],
+    "Limiting resource: none of those measured. The closest was cpu, 90% busy at 8 clients",
+  )
+}
+
+test "each excluded run is listed with its wrong number" {
+  run = steady(8, 100.0)
+  report = examine([
+    failing(run, 120.0),
+    Run { ..run, clients: 0 },
+    Run { ..run, resources: [Usage { resource: "pool", utilization: 0.5, capacity: 0.0 }] },
+    Run { ..run, requests_per_second: -1.0 },
+    failing(run, -1.0),
+    Run { ..run, response_seconds: -1.0 },
+  ])
+
+  expect of(report).cut_text("\n\n").0 == """
+    Runs: 0 used, 6 excluded
+      Excluded: run 1 (8 clients): more requests failed than finished
+      Excluded: run 2 (0 clients): clients is out of range
+      Excluded: run 3 (8 clients): the capacity of pool is out of range
+      Excluded: run 4 (8 clients): requests_per_second is out of range
+      Excluded: run 5 (8 clients): failures_per_second is out of range
+      Excluded: run 6 (8 clients): response_seconds is out of range
+    """
 }
 
 test "a suspect run is named, and its name can't forge a line" {

@@ -89,6 +89,14 @@ test "the cap comes from the heaviest load that was used, if that outdid the res
   expect examine([]).cap is none
 }
 
+test "the cap can be below its own load's throughput, if a repeat didn't measure the resource" {
+  report = examine([using(steady(8, 100.0), [("db", 1.0)]), steady(8, 900.0)])
+  expect report.levels.map(level => level.useful_throughput) == [500.0]
+  expect report.cap == Cap { resource: "db", ceiling: 100.0 }
+  expect report.bottleneck is :saturated(busiest, []) and busiest.demand.resource == "db"
+  expect report.passed_over == []
+}
+
 test "the cap's name can't forge a line" {
   report = examine(short_ramp().map(run => using(run, [("db\nPeak", 0.72)])))
   expect "{report}".contains("the 100/s that db\u{fffd}Peak allows")
