@@ -22,6 +22,7 @@ import ./src/rules {
   is_from_best_to_heaviest, stays_down, is_true_of, is_within, is_rounded_from, mean_successes,
   is_sound_hang, is_still_low, is_after, rise_of, are_passed_over, has_service_of, is_cap_of,
   promises_more, is_answer_of, misses, reaches, is_highest, agrees, is_guessed, lapses_for,
+  has_vote, is_comparable, is_fair,
 }
 import ./src/run as input
 import ./src/summary
@@ -522,28 +523,6 @@ fn fit_of(levels: [Level], rise: Int?, measured: Measured?, tolerance: Tolerance
   if productive.size < law.parameter_count { return :too_few_loads(productive.size) }
   curve = law.fit(productive) else return :too_steep
   :fitted(curve, peaks.of(curve, productive, rise, measured, tolerance))
-}
-
-spec fn has_vote(run: Run, tolerance: Tolerance) -> Bool {
-  run.requests_per_second != 0.0 and can_be_true(run, tolerance)
-}
-
-spec fn is_comparable(run: Run, pause_seconds: F64?, tolerance: Tolerance) -> Bool {
-  if pause_seconds is some(pause) { fits_pause(run, pause, tolerance) } else { true }
-}
-
-// Says whether a reason for excluding a run is true, in a report that holds runs to this pause.
-spec fn is_fair(
-  reason: Inconsistency,
-  run: Run,
-  pause_seconds: F64?,
-  tolerance: Tolerance,
-) -> Bool {
-  if reason is :pause_differs(quoted) {
-    identical(pause_seconds, quoted) and not is_comparable(run, pause_seconds, tolerance)
-  } else {
-    is_true_of(reason, run, tolerance)
-  }
 }
 
 proof fn hang_is_usable(run: Run, pause_seconds: F64?, tolerance: Tolerance) {

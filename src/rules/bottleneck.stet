@@ -1,0 +1,123 @@
+// The limiting resource, and the readings that are passed over.
+
+part of rules
+
+pub spec fn is_bottleneck_of(
+  found: Bottleneck,
+  levels: [Level],
+  saturation: F64,
+  tolerance: F64,
+) -> Bool {
+  opaque
+  match found {
+    :saturated(busiest, others) => levels.any(
+      level => level.clients == busiest.clients
+        and are_busiest_and_rest(
+          busiest.demand,
+          others,
+          limits_at(level, levels, saturation, tolerance),
+        )
+    )
+      and levels.all(
+        level => level.clients >= busiest.clients
+          or limits_at(level, levels, saturation, tolerance).size == 0
+      )
+    :unsaturated(busiest) => levels.any(level => is_busiest_at(busiest, level))
+      and levels.all(
+        level => limits_at(level, levels, saturation, tolerance).size == 0
+          and not exceeds(level, busiest)
+      )
+    :unmeasured => levels.all(level => level.demands.size == 0)
+  }
+}
+
+// A level's saturated readings that aren't passed over.
+pub spec fn limits_at(level: Level, levels: [Level], saturation: F64, tolerance: F64) -> [Demand] {
+  level.demands.filter(
+    demand => demand.utilization >= saturation
+      and not is_outdone(demand, level.clients, levels, tolerance)
+  )
+}
+
+pub spec fn are_busiest_and_rest(busiest: Demand, rest: [Demand], demands: [Demand]) -> Bool {
+  demands.any(demand => identical(demand, busiest))
+    and not demands.any(demand => demand.utilization > busiest.utilization)
+    and identical(rest, demands.filter(demand => demand.resource != busiest.resource))
+}
+
+// Says whether a reading is one of this level's, and none there is busier.
+pub spec fn is_busiest_at(reading: Reading, level: Level) -> Bool {
+  level.clients == reading.clients
+    and level.demands.any(demand => identical(demand, reading.demand))
+    and not exceeds(level, reading)
+}
+
+pub spec fn exceeds(level: Level, reading: Reading) -> Bool {
+  level.demands.any(demand => demand.utilization > reading.demand.utilization)
+}
+
+pub spec fn is_reading_of(reading: Reading, levels: [Level]) -> Bool {
+  any level in levels {
+    level.clients == reading.clients
+      and level.demands.any(demand => identical(demand, reading.demand))
+  }
+}
+
+// Says whether one of these runs measured a reading's resource at its load.
+pub spec fn was_measured(reading: Reading, runs: [Run]) -> Bool {
+  any run in runs {
+    run.clients == reading.clients
+      and run.resources.any(usage => usage.resource == reading.demand.resource)
+  }
+}
+
+// Says whether some load that's heavier than this one delivered more than a demand's ceiling,
+// beyond the tolerance.
+pub spec fn is_outdone(demand: Demand, load: Int, levels: [Level], tolerance: F64) -> Bool {
+  demand.ceiling is some(ceiling) and any level in levels {
+    level.clients > load and level.useful_throughput > (1.0 + tolerance) * ceiling
+  }
+}
+
+// Says whether these are the lightest passed over reading of each resource that has one.
+pub spec fn are_passed_over(
+  readings: [Reading],
+  levels: [Level],
+  saturation: F64,
+  tolerance: F64,
+) -> Bool {
+  opaque
+  are_all_passed_over(readings, levels, saturation, tolerance)
+    and levels.all(level => lists_those_of(level, readings, levels, saturation, tolerance))
+}
+
+pub spec fn are_all_passed_over(
+  readings: [Reading],
+  levels: [Level],
+  saturation: F64,
+  tolerance: F64,
+) -> Bool {
+  every reading in readings {
+    is_reading_of(reading, levels)
+      and reading.demand.utilization >= saturation
+      and is_outdone(reading.demand, reading.clients, levels, tolerance)
+  }
+}
+
+// Says whether each resource that's passed over at a level is listed, at that load or a lighter
+// one.
+pub spec fn lists_those_of(
+  level: Level,
+  readings: [Reading],
+  levels: [Level],
+  saturation: F64,
+  tolerance: F64,
+) -> Bool {
+  every demand in level.demands {
+    if demand.utilization >= saturation and is_outdone(demand, level.clients, levels, tolerance) {
+      readings.any(
+        reading => reading.demand.resource == demand.resource and reading.clients <= level.clients
+      )
+    }
+  }
+}

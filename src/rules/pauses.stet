@@ -1,0 +1,42 @@
+// The prevailing pause, and which runs it leaves to be used.
+
+part of rules
+
+pub spec fn has_vote(run: Run, tolerance: F64) -> Bool {
+  run.requests_per_second != 0.0 and can_be_true(run, tolerance)
+}
+
+// Of the runs' own pauses, the one that the most runs fit prevails, and the shortest in a tie.
+pub spec fn is_prevailing(pause: F64, runs: [Run], tolerance: F64) -> Bool {
+  opaque
+  most = votes_for(pause, runs, tolerance)
+  runs.any(run => identical(run.pause_seconds, pause)) and every run in runs {
+    votes = votes_for(run.pause_seconds, runs, tolerance)
+    votes < most or (votes == most and pause <= run.pause_seconds)
+  }
+}
+
+pub spec fn votes_for(pause: F64, runs: [Run], tolerance: F64) -> Int {
+  runs.count(run => fits_pause(run, pause, tolerance))
+}
+
+// A pause may be off by the tolerance times the interval between a client's requests. If nothing
+// finished, any pause fits.
+pub spec fn fits_pause(run: Run, pause: F64, tolerance: F64) -> Bool {
+  if run.requests_per_second == 0.0 { return true }
+  allowed = tolerance * F64(run.clients) / run.requests_per_second
+  run.pause_seconds - allowed <= pause <= run.pause_seconds + allowed
+}
+
+pub spec fn is_comparable(run: Run, pause_seconds: F64?, tolerance: F64) -> Bool {
+  if pause_seconds is some(pause) { fits_pause(run, pause, tolerance) } else { true }
+}
+
+// Says whether a reason for excluding a run is true, in a report that holds runs to this pause.
+pub spec fn is_fair(reason: Inconsistency, run: Run, pause_seconds: F64?, tolerance: F64) -> Bool {
+  if reason is :pause_differs(quoted) {
+    identical(pause_seconds, quoted) and not is_comparable(run, pause_seconds, tolerance)
+  } else {
+    is_true_of(reason, run, tolerance)
+  }
+}

@@ -1,0 +1,132 @@
+// The best level, the rise and the fall around it, and the peak.
+
+part of rules
+
+pub spec fn is_highest(throughput: F64, levels: [Level]) -> Bool {
+  not levels.any(level => level.useful_throughput > throughput)
+}
+
+// The best level has the most useful throughput, and is the lightest in a tie.
+pub spec fn is_best_level(best: Level, levels: [Level]) -> Bool {
+  levels.any(level => identical(level, best))
+    and is_highest(best.useful_throughput, levels)
+    and beats_lighter(best.clients, best.useful_throughput, levels)
+}
+
+spec fn beats_lighter(load: Int, throughput: F64, levels: [Level]) -> Bool {
+  every level in levels {
+    if level.clients < load { level.useful_throughput < throughput }
+  }
+}
+
+pub spec fn is_from_best_to_heaviest(decline: Decline, levels: [Level]) -> Bool {
+  is_best_level(decline.best, levels)
+    and levels.any(level => identical(level, decline.heaviest))
+    and levels.all(level => level.clients <= decline.heaviest.clients)
+}
+
+// Says whether this load and every heavier one fall short of the best by more than the tolerance.
+pub spec fn stays_down(load: Int, levels: [Level], tolerance: F64) -> Bool {
+  any best in levels {
+    is_highest(best.useful_throughput, levels) and every level in levels {
+      if level.clients >= load {
+        level.useful_throughput < (1.0 - tolerance) * best.useful_throughput
+      }
+    }
+  }
+}
+
+// The fall is the lightest load that stays down.
+pub spec fn is_fall(load: Int, levels: [Level], tolerance: F64) -> Bool {
+  opaque
+  levels.any(level => level.clients == load)
+    and stays_down(load, levels, tolerance)
+    and every level in levels {
+      if level.clients < load { not stays_down(level.clients, levels, tolerance) }
+    }
+}
+
+// Says whether this load and every lighter one fall short of the best by more than the tolerance.
+pub spec fn is_still_low(load: Int, levels: [Level], tolerance: F64) -> Bool {
+  any best in levels {
+    is_highest(best.useful_throughput, levels) and every level in levels {
+      if level.clients <= load {
+        level.useful_throughput < (1.0 - tolerance) * best.useful_throughput
+      }
+    }
+  }
+}
+
+// The rise is the heaviest load that's still low.
+pub spec fn rise_of(levels: [Level], tolerance: F64) -> Int? {
+  opaque
+  levels.last_where(level => is_still_low(level.clients, levels, tolerance))?.clients
+}
+
+// Says whether a peak is the curve's own, or stands in for one that the measurements rule out.
+// The rise only counts if there's a fall.
+pub spec fn is_peak_of(peak: Peak, curve: Curve, rise: Int?, fall: Int?) -> Bool {
+  is_above_rise = if rise is some(load) { top_load(curve) > F64(load) } else { true }
+  has_own = curve.coordination != 0.0
+    and (if fall is some(load) { is_above_rise and top_load(curve) < F64(load) } else { true })
+  match peak {
+    :confirmed(at) | :unconfirmed(at) | :extrapolated(at) => has_own and is_top(at, curve)
+    :absent => not has_own and fall is none
+    :measured(_) => not has_own and fall is not none
+  }
+}
+
+spec fn top_load(curve: Curve) -> F64 {
+  turn = ((1.0 - curve.contention) / curve.coordination).sqrt()
+  if turn > 1.0 { turn } else { 1.0 }
+}
+
+spec fn is_top(point: Point, curve: Curve) -> Bool {
+  n = top_load(curve)
+  slowdown = 1.0 + curve.contention * (n - 1.0) + curve.coordination * n * (n - 1.0)
+  identical(point.clients, n)
+    and identical(point.useful_throughput, curve.solo_throughput * n * (1.0 / slowdown))
+}
+
+// Says whether a peak has the load and the useful throughput of the best level.
+pub spec fn is_best(peak: Measured, levels: [Level]) -> Bool {
+  (any level in levels {
+    level.clients == peak.clients and identical(level.useful_throughput, peak.useful_throughput)
+  })
+    and is_highest(peak.useful_throughput, levels)
+    and beats_lighter(peak.clients, peak.useful_throughput, levels)
+}
+
+pub spec fn is_within(load: F64, levels: [Level]) -> Bool {
+  (any level in levels { F64(level.clients) <= load })
+    and any level in levels { F64(level.clients) >= load }
+}
+
+// Says whether the nearest level on one side of this load, or on the other, reaches a throughput.
+pub spec fn has_neighbor_reaching(throughput: F64, load: F64, levels: [Level]) -> Bool {
+  any i, level in levels {
+    is_just_below = F64(level.clients) <= load
+      and not any j in i + 1..levels.size { F64(levels[j].clients) <= load }
+    is_just_above = F64(level.clients) >= load
+      and not any j in 0..i { F64(levels[j].clients) >= load }
+    (is_just_below or is_just_above) and not (level.useful_throughput < throughput)
+  }
+}
+
+// Says whether there's a peak, and it's at a lighter load than this.
+pub spec fn is_before(peak: Peak, load: Int) -> Bool {
+  match peak {
+    :confirmed(at) | :unconfirmed(at) | :extrapolated(at) => at.clients < F64(load)
+    :measured(best) => best.clients < load
+    :absent => false
+  }
+}
+
+// Says whether there's a peak, and it's at a heavier load than this.
+pub spec fn is_after(peak: Peak, load: Int) -> Bool {
+  match peak {
+    :confirmed(at) | :unconfirmed(at) | :extrapolated(at) => at.clients > F64(load)
+    :measured(best) => best.clients > load
+    :absent => false
+  }
+}
