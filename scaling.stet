@@ -18,11 +18,11 @@ import ./src/peak as peaks
 import ./src/rounding
 import ./src/rules {
   can_be_true, fits_pause, is_prevailing, is_bottleneck_of, was_measured, has_sound_utilizations,
-  has_demands_of, has_neighbor_reaching, is_peak_of, is_before, is_best, is_fall,
-  is_from_best_to_heaviest, stays_down, is_true_of, is_within, is_rounded_from, mean_successes,
-  is_sound_hang, is_still_low, is_after, rise_of, are_passed_over, has_service_of, is_cap_of,
-  promises_more, is_answer_of, misses, reaches, is_highest, agrees, is_guessed, lapses_for,
-  has_vote, is_comparable, is_fair,
+  has_demands_of, has_neighbor_reaching, is_peak_of, is_before, is_at_best_level, is_fall,
+  is_from_best_to_heaviest, stays_down, is_true_of, is_in_measured_range, is_rounded_from,
+  mean_successes, is_sound_hang, is_still_low, is_after, rise_of, are_passed_over, has_service_of,
+  is_cap_of, promises_more, is_answer_of, misses, reaches, is_highest, agrees,
+  is_between_met_and_capacity, run_misses_for, has_vote_on_pause, is_comparable, is_true_in_report,
 }
 import ./src/run as input
 import ./src/summary
@@ -116,12 +116,13 @@ Report is Shown {
 // or below the estimate or the bound. If there's one, distrust that number.
 pub fn Report.excluded_within_capacity(self) -> Int? {
   claim if result is some(load) {
-    is_guessed(load, @answer)
+    is_between_met_and_capacity(load, @answer)
       and @findings.any(finding => finding.verdict is :excluded(_) and finding.run.clients == load)
   }
 
   claim every finding in @findings {
-    if finding.verdict is :excluded(_) and is_guessed(finding.run.clients, @answer) {
+    if finding.verdict is :excluded(_)
+        and is_between_met_and_capacity(finding.run.clients, @answer) {
       result is some(load) and load <= finding.run.clients
     }
   }
@@ -166,7 +167,7 @@ pub fn examine(runs: [Run], options: Options = Options {}) -> Report {
 
   // The pause is the prevailing one among the runs that can be true, so it never excludes them all.
   // A hang's has no say.
-  spec voters = runs.filter(run => has_vote(run, options.tolerance))
+  spec voters = runs.filter(run => has_vote_on_pause(run, options.tolerance))
   claim (result.pause_seconds is none) == (options.allows_mixed_pauses or voters.size == 0)
   claim if result.pause_seconds is some(pause) { is_prevailing(pause, voters, options.tolerance) }
   claim if runs.any(run => can_be_true(run, options.tolerance)) {
@@ -176,7 +177,9 @@ pub fn examine(runs: [Run], options: Options = Options {}) -> Report {
   // No run is accused of anything that isn't true of it.
   claim every finding in result.findings {
     if finding.verdict is :excluded(reasons) {
-      reasons.all(reason => is_fair(reason, finding.run, result.pause_seconds, options.tolerance))
+      reasons.all(
+        reason => is_true_in_report(reason, finding.run, result.pause_seconds, options.tolerance)
+      )
     }
   }
 
@@ -232,8 +235,8 @@ pub fn examine(runs: [Run], options: Options = Options {}) -> Report {
   claim (result.fit is :too_few_loads(_)) == (productive.size < 3)
   claim if result.fit is :fitted(_, peak) {
     match peak {
-      :confirmed(at) | :unconfirmed(at) => is_within(at.clients, productive)
-      :extrapolated(at) => not is_within(at.clients, productive)
+      :confirmed(at) | :unconfirmed(at) => is_in_measured_range(at.clients, productive)
+      :extrapolated(at) => not is_in_measured_range(at.clients, productive)
       :measured(best) => productive.any(level => level.clients == best.clients)
       :absent => true
     }
@@ -274,7 +277,7 @@ pub fn examine(runs: [Run], options: Options = Options {}) -> Report {
   }
 
   claim if result.fit is :fitted(_, :measured(best)) {
-    is_best(best, result.levels) and is_fall(best.fall, result.levels, options.tolerance)
+    is_at_best_level(best, result.levels) and is_fall(best.fall, result.levels, options.tolerance)
   }
 
   // The curve's own peak is never denied, and is replaced only if the rise or the fall rules it
@@ -370,8 +373,8 @@ pub fn examine(runs: [Run], options: Options = Options {}) -> Report {
   // Nor at or beyond a run that missed it by more than the tolerance, whatever its repeats did.
   claim if options.goal is some(goal) and result.answer is some(found) {
     every run in usable {
-      if lapses_for(:too_slow, run, goal, options.tolerance)
-          or lapses_for(:too_many_failed, run, goal, options.tolerance) {
+      if run_misses_for(:too_slow, run, goal, options.tolerance)
+          or run_misses_for(:too_many_failed, run, goal, options.tolerance) {
         not reaches(found, run.clients)
       }
     }
@@ -493,7 +496,7 @@ pub proof fn goal_changes_nothing_else(runs: [Run], options: Options) {
 }
 
 fn required_pause(runs: [Run], allows_mixed_pauses: Bool, tolerance: Tolerance) -> F64? {
-  spec voters = runs.filter(run => has_vote(run, tolerance))
+  spec voters = runs.filter(run => has_vote_on_pause(run, tolerance))
   claim (result is none) == (allows_mixed_pauses or voters.size == 0)
   claim if result is some(pause) { is_prevailing(pause, voters, tolerance) }
   claim if runs.any(run => can_be_true(run, tolerance)) {
@@ -508,7 +511,7 @@ fn required_pause(runs: [Run], allows_mixed_pauses: Bool, tolerance: Tolerance) 
 }
 
 fn reasons_to_exclude(run: Run, pause_seconds: F64?, tolerance: Tolerance) -> List<Inconsistency> {
-  claim result.all(reason => is_fair(reason, run, pause_seconds, tolerance))
+  claim result.all(reason => is_true_in_report(reason, run, pause_seconds, tolerance))
 
   found = audit.inconsistencies(run, tolerance)
   if found.is_empty() and pause_seconds is some(pause) and not pauses.fits(run, pause, tolerance) {

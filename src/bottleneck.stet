@@ -3,8 +3,8 @@
 import ./audit { Tolerance }
 import ./levels { Demand, Level }
 import ./rules {
-  exceeds, has_sound_utilizations, is_bottleneck_of, is_busiest_at, are_well_formed,
-  are_busiest_and_rest, are_passed_over, are_all_passed_over, lists_those_of, is_outdone,
+  has_busier_reading, has_sound_utilizations, is_bottleneck_of, is_busiest_at, are_well_formed,
+  are_busiest_and_rest, are_passed_over, are_all_passed_over, lists_passed_over_at, is_outdone,
   is_reading_of, limits_at,
 }
 
@@ -52,7 +52,7 @@ pub fn find(levels: [Level], saturation: F64, tolerance: Tolerance) -> Bottlenec
     )
     invariant if closest is some(so_far) {
       levels[..at].any(lighter => is_busiest_at(so_far, lighter))
-        and levels[..at].all(lighter => not exceeds(lighter, so_far))
+        and levels[..at].all(lighter => not has_busier_reading(lighter, so_far))
     } else {
       levels[..at].all(lighter => lighter.demands.size == 0)
     }
@@ -88,7 +88,7 @@ pub fn passed_over(levels: [Level], saturation: F64, tolerance: Tolerance) -> Li
   for at, level in levels {
     invariant are_all_passed_over(found, levels, saturation, tolerance)
     invariant levels[..at].all(
-      lighter => lists_those_of(lighter, found, levels, saturation, tolerance)
+      lighter => lists_passed_over_at(lighter, found, levels, saturation, tolerance)
     )
 
     prove every each in level.demands {

@@ -4,7 +4,10 @@ import ./audit { Tolerance }
 import ./bottleneck { allows_less, most_beyond }
 import ./levels { Demand, Level }
 import ./peak { Peak }
-import ./rules { are_well_formed, is_cap_of, is_heeded, is_outdone, is_standing, heeds_those_of }
+import ./rules {
+  are_well_formed, is_cap_of, is_not_below_cap, is_outdone, is_a_ceiling_that_counts,
+  has_nothing_below_cap,
+}
 
 // The lowest of the resources' ceilings, each at the heaviest load that measured it. Unlike the
 // limiting resource, it needn't be saturated.
@@ -20,14 +23,17 @@ pub fn find(levels: [Level], tolerance: Tolerance) -> Cap? {
   delivered = most_beyond(levels)
   var lowest: Cap? = none, measured_beyond = Set<Text>()
   for at, level in reverse levels {
-    invariant if lowest is some(cap) { is_standing(cap, levels, tolerance) }
-    invariant every i in at..levels.size { heeds_those_of(levels[i], lowest, levels, tolerance) }
+    invariant if lowest is some(cap) { is_a_ceiling_that_counts(cap, levels, tolerance) }
+    invariant every i in at..levels.size {
+      has_nothing_below_cap(levels[i], lowest, levels, tolerance)
+    }
+
     invariant every name: Text {
       measured_beyond.has(name)
         == any i in at..levels.size { levels[i].demands.any(demand => demand.resource == name) }
     }
 
-    standing = level.demands.filter(
+    counted = level.demands.filter(
       each => not measured_beyond.has(each.resource)
         and not allows_less(each, delivered[at], tolerance)
     )
@@ -36,7 +42,7 @@ pub fn find(levels: [Level], tolerance: Tolerance) -> Cap? {
         == is_outdone(each, level.clients, levels, tolerance)
     }
 
-    lowest = lowest_of(standing, lowest)
+    lowest = lowest_of(counted, lowest)
     add_resources(edit measured_beyond, level)
   }
 
@@ -52,9 +58,9 @@ fn add_resources(edit names: Set<Text>, level: Level) {
 }
 
 fn lowest_of(demands: [Demand], so_far: Cap?) -> Cap? {
-  claim every demand in demands { demand.ceiling is none or is_heeded(demand, result) }
+  claim every demand in demands { demand.ceiling is none or is_not_below_cap(demand, result) }
   claim every demand: Demand {
-    if is_heeded(demand, so_far) { is_heeded(demand, result) }
+    if is_not_below_cap(demand, so_far) { is_not_below_cap(demand, result) }
   }
 
   claim identical(result, so_far)

@@ -7,7 +7,7 @@ import ./levels { Level }
 import ./rounding { rounded, rounded_down }
 import ./rules {
   are_reasons_of, are_well_formed, is_answer_of, is_bound_of, is_estimate_of, misses, reaches,
-  lapses_for, has_lapse,
+  run_misses_for, some_run_misses_for,
 }
 import ./run { Run }
 
@@ -46,7 +46,7 @@ pub type Answer =
 
 // The loads at which some run missed the goal by more than the tolerance. A level can't show that,
 // since a run that stalls finishes too few requests to move its numbers.
-data Lapses { too_slow: Set<Int>, too_many_failed: Set<Int> }
+data RunMisses { too_slow: Set<Int>, too_many_failed: Set<Int> }
 
 // The levels are those of the runs, and go from the lightest to the heaviest.
 pub fn answer(
@@ -71,16 +71,20 @@ pub fn answer(
   }
 
   heaviest = levels.last() else return :unknown
-  lapses = lapses_of(runs, goal, tolerance)
+  run_misses = run_misses_of(runs, goal, tolerance)
   prove every level in levels {
-    if reasons_to_miss(level, lapses, goal) returns reasons {
+    if reasons_to_miss(level, run_misses, goal) returns reasons {
       are_reasons_of(reasons, level, runs, goal, tolerance)
     }
   }
 
-  at = levels.find_where(level => not reasons_to_miss(level, lapses, goal).is_empty())
+  at = levels.find_where(level => not reasons_to_miss(level, run_misses, goal).is_empty())
     else return :all_met(heaviest.clients, bound(heaviest.clients, goal, cap, pause_seconds))
-  missed = Miss { clients: levels[at].clients, reasons: reasons_to_miss(levels[at], lapses, goal) }
+  missed = Miss {
+    clients: levels[at].clients,
+    reasons: reasons_to_miss(levels[at], run_misses, goal),
+  }
+
   if at == 0 { return :none_met(missed) }
   met = levels[at - 1]
   if missed.reasons != [:too_slow] or not is_too_slow(levels[at], goal) {
@@ -90,16 +94,16 @@ pub fn answer(
   :between(met.clients, missed, estimate(met, levels[at], goal))
 }
 
-fn lapses_of(runs: [Run], goal: Goal, tolerance: Tolerance) -> Lapses {
+fn run_misses_of(runs: [Run], goal: Goal, tolerance: Tolerance) -> RunMisses {
   claim every load: Int {
-    result.too_slow.has(load) == has_lapse(:too_slow, load, runs, goal, tolerance)
+    result.too_slow.has(load) == some_run_misses_for(:too_slow, load, runs, goal, tolerance)
       and result.too_many_failed.has(load)
-        == has_lapse(:too_many_failed, load, runs, goal, tolerance)
+        == some_run_misses_for(:too_many_failed, load, runs, goal, tolerance)
   }
 
   longest = (1.0 + tolerance) * goal.response_seconds
   largest_share = (1.0 + tolerance) * goal.failed_share
-  var found = Lapses { too_slow: Set(), too_many_failed: Set() }
+  var found = RunMisses { too_slow: Set(), too_many_failed: Set() }
   for run in runs {
     if run.response_rate() != 0.0 and run.response_seconds > longest {
       found.too_slow.add(run.clients)
@@ -113,10 +117,10 @@ fn lapses_of(runs: [Run], goal: Goal, tolerance: Tolerance) -> Lapses {
   found
 }
 
-fn reasons_to_miss(level: Level, lapses: Lapses, goal: Goal) -> List<Reason> {
+fn reasons_to_miss(level: Level, run_misses: RunMisses, goal: Goal) -> List<Reason> {
   var found = List<Reason>()
-  if is_too_slow(level, goal) or lapses.too_slow.has(level.clients) { found.push(:too_slow) }
-  if has_too_many_failed(level, goal) or lapses.too_many_failed.has(level.clients) {
+  if is_too_slow(level, goal) or run_misses.too_slow.has(level.clients) { found.push(:too_slow) }
+  if has_too_many_failed(level, goal) or run_misses.too_many_failed.has(level.clients) {
     found.push(:too_many_failed)
   }
 

@@ -4,9 +4,9 @@ import ./audit { Tolerance }
 import ./curve { Curve, Load }
 import ./levels { Level }
 import ./rules {
-  are_well_formed, has_neighbor_reaching, is_peak_of, is_before, is_best, is_best_level, is_fall,
-  is_from_best_to_heaviest, is_within, stays_down, is_after, is_still_low, is_highest, rise_of,
-  agrees,
+  are_well_formed, has_neighbor_reaching, is_peak_of, is_before, is_at_best_level, is_best_level,
+  is_fall, is_from_best_to_heaviest, is_in_measured_range, stays_down, is_after, is_still_low,
+  is_highest, rise_of, agrees,
 }
 
 pub data Point { clients: Load, useful_throughput: F64 }
@@ -67,7 +67,7 @@ pub fn as_measured(levels: [Level], tolerance: Tolerance) -> Measured? {
   }
 
   claim if result is some(found) {
-    is_best(found, levels)
+    is_at_best_level(found, levels)
       and is_fall(found.fall, levels, tolerance)
       and found.useful_throughput > 0.0
       and found.clients < found.fall
@@ -137,8 +137,8 @@ pub fn of(
   tolerance: Tolerance,
 ) -> Peak {
   claim match result {
-    :confirmed(at) | :unconfirmed(at) => is_within(at.clients, fitted)
-    :extrapolated(at) => not is_within(at.clients, fitted)
+    :confirmed(at) | :unconfirmed(at) => is_in_measured_range(at.clients, fitted)
+    :extrapolated(at) => not is_in_measured_range(at.clients, fitted)
     :absent => curve.coordination == 0.0
     :measured(best) => identical(measured, best)
   }
@@ -170,8 +170,9 @@ pub fn of(
 // Says how far the measurements support the curve's own peak.
 fn labeled(point: Point, fitted: [Level], measured: Measured?, tolerance: Tolerance) -> Peak {
   claim match result {
-    :confirmed(at) | :unconfirmed(at) => identical(at, point) and is_within(at.clients, fitted)
-    :extrapolated(at) => identical(at, point) and not is_within(at.clients, fitted)
+    :confirmed(at) | :unconfirmed(at) =>
+      identical(at, point) and is_in_measured_range(at.clients, fitted)
+    :extrapolated(at) => identical(at, point) and not is_in_measured_range(at.clients, fitted)
     else => false
   }
 

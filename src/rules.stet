@@ -1,5 +1,7 @@
 // The terms that the claims use. The code is proved against these, so they're written out from the
 // records' fields, and call none of it. Each stage of the examination has a part.
+//
+// `opaque` changes no meaning. It keeps the prover out of a large term until it has to look inside.
 
 part rules/runs, rules/pauses, rules/levels, rules/bottleneck, rules/peak, rules/cap, rules/goal
 

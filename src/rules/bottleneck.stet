@@ -2,6 +2,8 @@
 
 part of rules
 
+// The limit is the busiest of the saturated readings that aren't passed over, at the lightest load
+// that has any. If there are none, it's the busiest reading of all that's given.
 pub spec fn is_bottleneck_of(
   found: Bottleneck,
   levels: [Level],
@@ -25,7 +27,7 @@ pub spec fn is_bottleneck_of(
     :unsaturated(busiest) => levels.any(level => is_busiest_at(busiest, level))
       and levels.all(
         level => limits_at(level, levels, saturation, tolerance).size == 0
-          and not exceeds(level, busiest)
+          and not has_busier_reading(level, busiest)
       )
     :unmeasured => levels.all(level => level.demands.size == 0)
   }
@@ -39,6 +41,7 @@ pub spec fn limits_at(level: Level, levels: [Level], saturation: F64, tolerance:
   )
 }
 
+// This has a name so that the search can prove it at the level where it stops.
 pub spec fn are_busiest_and_rest(busiest: Demand, rest: [Demand], demands: [Demand]) -> Bool {
   demands.any(demand => identical(demand, busiest))
     and not demands.any(demand => demand.utilization > busiest.utilization)
@@ -49,10 +52,10 @@ pub spec fn are_busiest_and_rest(busiest: Demand, rest: [Demand], demands: [Dema
 pub spec fn is_busiest_at(reading: Reading, level: Level) -> Bool {
   level.clients == reading.clients
     and level.demands.any(demand => identical(demand, reading.demand))
-    and not exceeds(level, reading)
+    and not has_busier_reading(level, reading)
 }
 
-pub spec fn exceeds(level: Level, reading: Reading) -> Bool {
+pub spec fn has_busier_reading(level: Level, reading: Reading) -> Bool {
   level.demands.any(demand => demand.utilization > reading.demand.utilization)
 }
 
@@ -79,7 +82,8 @@ pub spec fn is_outdone(demand: Demand, load: Int, levels: [Level], tolerance: F6
   }
 }
 
-// Says whether these are the lightest passed over reading of each resource that has one.
+// Says whether these are the lightest passed over reading of each resource that has one. Its two
+// halves have names since each is an invariant of the loop that gathers them.
 pub spec fn are_passed_over(
   readings: [Reading],
   levels: [Level],
@@ -88,7 +92,7 @@ pub spec fn are_passed_over(
 ) -> Bool {
   opaque
   are_all_passed_over(readings, levels, saturation, tolerance)
-    and levels.all(level => lists_those_of(level, readings, levels, saturation, tolerance))
+    and levels.all(level => lists_passed_over_at(level, readings, levels, saturation, tolerance))
 }
 
 pub spec fn are_all_passed_over(
@@ -106,7 +110,7 @@ pub spec fn are_all_passed_over(
 
 // Says whether each resource that's passed over at a level is listed, at that load or a lighter
 // one.
-pub spec fn lists_those_of(
+pub spec fn lists_passed_over_at(
   level: Level,
   readings: [Reading],
   levels: [Level],

@@ -2,12 +2,13 @@
 
 part of rules
 
+// Says whether a level is sure to miss the goal, by its own numbers or by those of one of its runs.
 pub spec fn misses(level: Level, runs: [Run], goal: Goal, tolerance: F64) -> Bool {
   must_miss_for(:too_slow, level, goal)
     or must_miss_for(:too_many_failed, level, goal)
     or must_miss_for(:hang, level, goal)
-    or has_lapse(:too_slow, level.clients, runs, goal, tolerance)
-    or has_lapse(:too_many_failed, level.clients, runs, goal, tolerance)
+    or some_run_misses_for(:too_slow, level.clients, runs, goal, tolerance)
+    or some_run_misses_for(:too_many_failed, level.clients, runs, goal, tolerance)
 }
 
 // Says whether a reason is true of a level, even if only by rounding beyond the eleventh digit.
@@ -34,12 +35,19 @@ spec fn is_clearly_over(number: F64, limit: F64) -> Bool {
   number > limit and not is_rounded_from(number, limit)
 }
 
-pub spec fn has_lapse(reason: Reason, load: Int, runs: [Run], goal: Goal, tolerance: F64) -> Bool {
-  runs.any(run => run.clients == load and lapses_for(reason, run, goal, tolerance))
+// Says whether any run at a load misses the goal by itself, for this reason.
+pub spec fn some_run_misses_for(
+  reason: Reason,
+  load: Int,
+  runs: [Run],
+  goal: Goal,
+  tolerance: F64,
+) -> Bool {
+  runs.any(run => run.clients == load and run_misses_for(reason, run, goal, tolerance))
 }
 
 // Says whether a run by itself is over one of the goal's limits by more than the tolerance.
-pub spec fn lapses_for(reason: Reason, run: Run, goal: Goal, tolerance: F64) -> Bool {
+pub spec fn run_misses_for(reason: Reason, run: Run, goal: Goal, tolerance: F64) -> Bool {
   match reason {
     :too_slow => timed_by_response(run) != 0.0
       and run.response_seconds > (1.0 + tolerance) * goal.response_seconds
@@ -101,6 +109,8 @@ spec fn is_first_miss(
     )
 }
 
+// Says whether these are all the reasons that are sure to be true of a level, and none that can't
+// be.
 pub spec fn are_reasons_of(
   reasons: [Reason],
   level: Level,
@@ -110,16 +120,17 @@ pub spec fn are_reasons_of(
 ) -> Bool {
   reasons.all(
     reason => may_miss_for(reason, level, goal)
-      or has_lapse(reason, level.clients, runs, goal, tolerance)
+      or some_run_misses_for(reason, level.clients, runs, goal, tolerance)
   )
     and every reason: Reason {
       if must_miss_for(reason, level, goal)
-          or has_lapse(reason, level.clients, runs, goal, tolerance) {
+          or some_run_misses_for(reason, level.clients, runs, goal, tolerance) {
         reasons.has(reason)
       }
     }
 }
 
+// The estimate is where a straight line between two levels' response times reaches the goal.
 pub spec fn is_estimate_of(load: Int, met: Level, missed: Level, goal: Goal) -> Bool {
   opaque
   fast = met.response_seconds else return false
@@ -130,6 +141,7 @@ pub spec fn is_estimate_of(load: Int, met: Level, missed: Level, goal: Goal) -> 
   load == met.clients + extra.to_int_clamped(0, gap - 1)
 }
 
+// The bound is the cap times the sum of the goal's response time and the pause.
 pub spec fn is_bound_of(
   found: ExtrapolatedBound?,
   heaviest: Int,
@@ -162,8 +174,9 @@ pub spec fn reaches(answer: Answer, load: Int) -> Bool {
   }
 }
 
-// Says whether an estimate or a bound reaches a load that the goal wasn't measured to be met up to.
-pub spec fn is_guessed(load: Int, answer: Answer?) -> Bool {
+// Says whether a load is above the one up to which the goal was met, and at or below an estimate or
+// a bound.
+pub spec fn is_between_met_and_capacity(load: Int, answer: Answer?) -> Bool {
   match answer {
     some(:between(met, _, some(estimate))) => met < load <= estimate
     some(:all_met(heaviest, some(bound))) => heaviest < load <= bound.clients

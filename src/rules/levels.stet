@@ -26,6 +26,7 @@ pub spec fn has_service_of(level: Level, repeats: [Run]) -> Bool {
     and level.has_hang == repeats.any(run => run.requests_per_second == 0.0)
 }
 
+// This and is_failed_share_of are terms of their own since a function is proved against each.
 pub spec fn is_response_of(seconds: F64?, runs: [Run]) -> Bool {
   is_rounded_if_finite(
     seconds,
@@ -33,6 +34,7 @@ pub spec fn is_response_of(seconds: F64?, runs: [Run]) -> Bool {
   )
 }
 
+// This has a name so that a lemma can compare its sum with the code's.
 pub spec fn weighted_response(run: Run) -> F64 {
   timed = timed_by_response(run)
   if timed == 0.0 { 0.0 } else { timed * run.response_seconds }
@@ -52,6 +54,7 @@ pub spec fn has_demands_of(level: Level, repeats: [Run]) -> Bool {
   level.run_count == repeats.size and are_demands_of(level.demands, repeats)
 }
 
+// This is apart from has_demands_of since the demands are proved before there's a level.
 pub spec fn are_demands_of(demands: [Demand], repeats: [Run]) -> Bool {
   demands.all(demand => is_demand_of(demand, measuring(demand.resource, repeats)))
     and every run in repeats {
@@ -78,6 +81,7 @@ pub spec fn is_demand_of(demand: Demand, runs: [Run]) -> Bool {
     })
 }
 
+// The runs that measured a resource.
 pub spec fn measuring(resource: Text, runs: [Run]) -> [Run] {
   runs.filter(run => usage_in(run.resources, resource) is not none)
 }

@@ -2,7 +2,8 @@
 
 part of rules
 
-pub spec fn has_vote(run: Run, tolerance: F64) -> Bool {
+// The pause is chosen by the consistent runs, leaving out hangs.
+pub spec fn has_vote_on_pause(run: Run, tolerance: F64) -> Bool {
   run.requests_per_second != 0.0 and can_be_true(run, tolerance)
 }
 
@@ -28,12 +29,18 @@ pub spec fn fits_pause(run: Run, pause: F64, tolerance: F64) -> Bool {
   run.pause_seconds - allowed <= pause <= run.pause_seconds + allowed
 }
 
+// Says whether a run fits the report's pause, if it has one.
 pub spec fn is_comparable(run: Run, pause_seconds: F64?, tolerance: F64) -> Bool {
   if pause_seconds is some(pause) { fits_pause(run, pause, tolerance) } else { true }
 }
 
 // Says whether a reason for excluding a run is true, in a report that holds runs to this pause.
-pub spec fn is_fair(reason: Inconsistency, run: Run, pause_seconds: F64?, tolerance: F64) -> Bool {
+pub spec fn is_true_in_report(
+  reason: Inconsistency,
+  run: Run,
+  pause_seconds: F64?,
+  tolerance: F64,
+) -> Bool {
   if reason is :pause_differs(quoted) {
     identical(pause_seconds, quoted) and not is_comparable(run, pause_seconds, tolerance)
   } else {

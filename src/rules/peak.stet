@@ -13,6 +13,7 @@ pub spec fn is_best_level(best: Level, levels: [Level]) -> Bool {
     and beats_lighter(best.clients, best.useful_throughput, levels)
 }
 
+// Says whether a throughput is more than that of every lighter load, which settles a tie.
 spec fn beats_lighter(load: Int, throughput: F64, levels: [Level]) -> Bool {
   every level in levels {
     if level.clients < load { level.useful_throughput < throughput }
@@ -76,6 +77,7 @@ pub spec fn is_peak_of(peak: Peak, curve: Curve, rise: Int?, fall: Int?) -> Bool
   }
 }
 
+// The load at which a curve with a cost of coordination is highest.
 spec fn top_load(curve: Curve) -> F64 {
   turn = ((1.0 - curve.contention) / curve.coordination).sqrt()
   if turn > 1.0 { turn } else { 1.0 }
@@ -89,7 +91,7 @@ spec fn is_top(point: Point, curve: Curve) -> Bool {
 }
 
 // Says whether a peak has the load and the useful throughput of the best level.
-pub spec fn is_best(peak: Measured, levels: [Level]) -> Bool {
+pub spec fn is_at_best_level(peak: Measured, levels: [Level]) -> Bool {
   (any level in levels {
     level.clients == peak.clients and identical(level.useful_throughput, peak.useful_throughput)
   })
@@ -97,7 +99,7 @@ pub spec fn is_best(peak: Measured, levels: [Level]) -> Bool {
     and beats_lighter(peak.clients, peak.useful_throughput, levels)
 }
 
-pub spec fn is_within(load: F64, levels: [Level]) -> Bool {
+pub spec fn is_in_measured_range(load: F64, levels: [Level]) -> Bool {
   (any level in levels { F64(level.clients) <= load })
     and any level in levels { F64(level.clients) >= load }
 }

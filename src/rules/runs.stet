@@ -2,6 +2,8 @@
 
 part of rules
 
+// Says whether a run is consistent. The audit has a function for each half, and each is proved
+// against its own term.
 pub spec fn can_be_true(run: Run, tolerance: F64) -> Bool {
   traffic_can_be_true(run, tolerance) and resources_can_be_true(run.resources, tolerance)
 }
@@ -48,6 +50,7 @@ pub spec fn is_sound_hang(run: Run, tolerance: F64) -> Bool {
     })
 }
 
+// This and the next are as much of being consistent as the levels' proofs need.
 pub spec fn has_possible_failures(run: Run) -> Bool {
   0.0 <= run.failures_per_second <= run.requests_per_second <= 1e18
 }
