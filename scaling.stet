@@ -20,8 +20,8 @@ import ./src/rules {
   can_be_true, fits_pause, is_prevailing, is_bottleneck_of, was_measured, has_sound_utilizations,
   has_demands_of, has_neighbor_reaching, is_peak_of, is_before, is_at_best_level, is_fall,
   is_from_best_to_heaviest, stays_down, is_true_of, is_in_measured_range, is_rounded_from,
-  mean_successes, is_sound_hang, is_still_low, is_after, rise_of, are_passed_over, has_service_of,
-  is_cap_of, promises_more, is_answer_of, misses, reaches, is_highest, agrees,
+  mean_successes, is_hang, is_sound_hang, is_still_low, is_after, rise_of, are_passed_over,
+  has_service_of, is_cap_of, promises_more, is_answer_of, misses, reaches, is_highest, agrees,
   is_between_met_and_capacity, run_misses_for, has_vote_on_pause, is_comparable, is_true_in_report,
 }
 import ./src/run as input
@@ -225,7 +225,7 @@ pub fn examine(runs: [Run], options: Options = Options {}) -> Report {
   }
 
   claim every level in result.levels {
-    if usable.all(run => run.clients != level.clients or run.requests_per_second == 0.0) {
+    if usable.all(run => run.clients != level.clients or is_hang(run)) {
       level.useful_throughput == 0.0
     }
   }
@@ -364,7 +364,7 @@ pub fn examine(runs: [Run], options: Options = Options {}) -> Report {
 
   claim if result.answer is some(found) {
     every run in usable {
-      if run.requests_per_second == 0.0 { not reaches(found, run.clients) }
+      if is_hang(run) { not reaches(found, run.clients) }
     }
   } by {
     loads.hangs_are_marked(result.levels, usable)
@@ -392,7 +392,7 @@ pub fn examine(runs: [Run], options: Options = Options {}) -> Report {
     }
   }
 
-  pause_seconds = required_pause(runs, options.allows_mixed_pauses, options.tolerance)
+  pause_seconds = pauses.required(runs, options.allows_mixed_pauses, options.tolerance)
   used = runs.filter(run => reasons_to_exclude(run, pause_seconds, options.tolerance).is_empty())
   prove identical(
     used,
@@ -411,7 +411,7 @@ pub fn examine(runs: [Run], options: Options = Options {}) -> Report {
   }
 
   prove every level in levels {
-    if used.all(run => run.clients != level.clients or run.requests_per_second == 0.0) {
+    if used.all(run => run.clients != level.clients or is_hang(run)) {
       level.useful_throughput == 0.0
     }
   } by {
@@ -493,21 +493,6 @@ pub proof fn goal_changes_nothing_else(runs: [Run], options: Options) {
       identical(Report { ..given, goal: none, answer: none }, plain)
     }
   }
-}
-
-fn required_pause(runs: [Run], allows_mixed_pauses: Bool, tolerance: Tolerance) -> F64? {
-  spec voters = runs.filter(run => has_vote_on_pause(run, tolerance))
-  claim (result is none) == (allows_mixed_pauses or voters.size == 0)
-  claim if result is some(pause) { is_prevailing(pause, voters, tolerance) }
-  claim if runs.any(run => can_be_true(run, tolerance)) {
-    runs.any(run => can_be_true(run, tolerance) and is_comparable(run, result, tolerance))
-  }
-
-  if allows_mixed_pauses { return none }
-  paused =
-    runs.filter(run => pauses.has_pause(run) and audit.inconsistencies(run, tolerance).is_empty())
-  prove identical(paused, voters)
-  pauses.prevailing(paused, tolerance)
 }
 
 fn reasons_to_exclude(run: Run, pause_seconds: F64?, tolerance: Tolerance) -> List<Inconsistency> {

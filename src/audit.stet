@@ -67,9 +67,8 @@ fn bad_numbers(run: Run) -> List<Inconsistency> {
     found.push(:bad_number(:response_seconds))
   }
 
-  if is_bad_time(run.pause_seconds, run.requests_per_second) {
-    found.push(:bad_number(:pause_seconds))
-  }
+  // Nobody pauses in a hang, so its pause is ignored, whatever it is.
+  if not run.is_hang() and is_bad(run.pause_seconds) { found.push(:bad_number(:pause_seconds)) }
 
   if run.failure_seconds is some(x) and is_bad_time(x, run.failures_per_second) {
     found.push(:bad_number(:failure_seconds))
@@ -82,7 +81,8 @@ fn bad_numbers(run: Run) -> List<Inconsistency> {
 // This is written with `not` so that it's true of a NaN.
 fn is_bad(number: F64) -> Bool { not (0.0 <= number <= largest_measurement) }
 
-// Tools write NaN or -1 for the mean time of no requests.
+// A time that covers no requests is ignored, since tools write NaN or -1 for it. That's so of a
+// hang's response time, and of the failure time when nothing failed.
 fn is_bad_time(seconds: F64, per_second: F64) -> Bool { per_second != 0.0 and is_bad(seconds) }
 
 fn broken_identities(run: Run, tolerance: Tolerance) -> List<Inconsistency> {

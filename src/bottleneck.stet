@@ -1,6 +1,7 @@
 // Finds the resource that limits throughput.
 
 import ./audit { Tolerance }
+import ./ceilings { heavier_loads }
 import ./levels { Demand, Level }
 import ./rules {
   has_busier_reading, has_sound_utilizations, is_bottleneck_of, is_busiest_at, are_well_formed,
@@ -43,7 +44,7 @@ pub fn find(levels: [Level], saturation: F64, tolerance: Tolerance) -> Bottlenec
       and not is_outdone(busiest.demand, busiest.clients, levels, tolerance)
   }
 
-  delivered = most_beyond(levels)
+  heavier = heavier_loads(levels)
   var closest: Reading? = none
   for at, level in levels {
     // Nothing lighter was a limit, so the first one that's found is the lightest.
@@ -58,7 +59,7 @@ pub fn find(levels: [Level], saturation: F64, tolerance: Tolerance) -> Bottlenec
     }
 
     limits = level.demands.filter(
-      each => each.utilization >= saturation and not allows_less(each, delivered[at], tolerance)
+      each => each.utilization >= saturation and not heavier[at].outdid(each, tolerance)
     )
     prove identical(limits, limits_at(level, levels, saturation, tolerance))
     if limits.max_by(each => each.utilization) is some(limit) {
@@ -75,15 +76,15 @@ pub fn find(levels: [Level], saturation: F64, tolerance: Tolerance) -> Bottlenec
   if closest is some(reading) { :unsaturated(reading) } else { :unmeasured }
 }
 
-// Returns each resource's lightest saturated reading that allows less than a heavier load
-// delivered, in order of name. The levels go from the lightest to the heaviest.
+// Returns each resource's lightest saturated reading whose ceiling a heavier load outdid, in
+// order of name. The levels go from the lightest to the heaviest.
 pub fn passed_over(levels: [Level], saturation: F64, tolerance: Tolerance) -> List<Reading> {
   proved require are_well_formed(levels)
 
   claim are_passed_over(result, levels, saturation, tolerance)
   claim every i in 1..result.size { result[i - 1].demand.resource < result[i].demand.resource }
 
-  delivered = most_beyond(levels)
+  heavier = heavier_loads(levels)
   var found = List<Reading>()
   for at, level in levels {
     invariant are_all_passed_over(found, levels, saturation, tolerance)
@@ -91,13 +92,8 @@ pub fn passed_over(levels: [Level], saturation: F64, tolerance: Tolerance) -> Li
       lighter => lists_passed_over_at(lighter, found, levels, saturation, tolerance)
     )
 
-    prove every each in level.demands {
-      allows_less(each, delivered[at], tolerance)
-        == is_outdone(each, level.clients, levels, tolerance)
-    }
-
     passed = level.demands.filter(
-      each => each.utilization >= saturation and allows_less(each, delivered[at], tolerance)
+      each => each.utilization >= saturation and heavier[at].outdid(each, tolerance)
     )
     found.append(passed.map(demand => Reading { clients: level.clients, demand }))
   }
@@ -131,33 +127,4 @@ fn lightest_of_each(readings: [Reading]) -> List<Reading> {
   }
 
   lightest.values().sorted_by(kept => kept.demand.resource[..])
-}
-
-pub fn allows_less(demand: Demand, delivered: F64, tolerance: Tolerance) -> Bool {
-  demand.ceiling is some(ceiling) and delivered > (1.0 + tolerance) * ceiling
-}
-
-// Returns, for each level, the most useful throughput of any heavier one. The heaviest has none,
-// and gets minus infinity.
-pub fn most_beyond(levels: [Level]) -> List<F64> {
-  proved require are_well_formed(levels)
-
-  claim result.size == levels.size
-  claim every i in 0..levels.size { is_most_of(result[i], levels, i + 1) }
-
-  var most = -F64.infinity(), found = List.filled(levels.size, most)
-  for at, level in reverse levels {
-    invariant found.size == levels.size and is_most_of(most, levels, at)
-
-    found[at] = most
-    if level.useful_throughput > most { most = level.useful_throughput }
-  }
-
-  found
-}
-
-spec fn is_most_of(most: F64, levels: [Level], from: Int) -> Bool {
-  (every i, level in levels { i < from or level.useful_throughput <= most })
-    and (most == -F64.infinity()
-      or any i, level in levels { i >= from and identical(level.useful_throughput, most) })
 }

@@ -1,26 +1,25 @@
 // Finds the most useful throughput that the resources allow, and checks the peak against it.
 
 import ./audit { Tolerance }
-import ./bottleneck { allows_less, most_beyond }
+import ./ceilings { heavier_loads }
 import ./levels { Demand, Level }
 import ./peak { Peak }
 import ./rules {
-  are_well_formed, is_cap_of, is_not_below_cap, is_outdone, is_a_ceiling_that_counts,
-  has_nothing_below_cap,
+  are_well_formed, is_cap_of, is_not_below_cap, is_a_ceiling_that_counts, has_nothing_below_cap,
 }
 
 // The lowest of the resources' ceilings, each at the heaviest load that measured it. Unlike the
 // limiting resource, it needn't be saturated.
 pub data Cap { resource: Text, ceiling: F64 }
 
-// Leaves out a resource that has no ceiling at that load, or that allows less than a heavier load
-// delivered. The levels go from the lightest to the heaviest. A tie goes to the first by name.
+// Leaves out a resource that has no ceiling at that load, or whose ceiling a heavier load outdid.
+// The levels go from the lightest to the heaviest. A tie goes to the first by name.
 pub fn find(levels: [Level], tolerance: Tolerance) -> Cap? {
   proved require are_well_formed(levels)
 
   claim is_cap_of(result, levels, tolerance)
 
-  delivered = most_beyond(levels)
+  heavier = heavier_loads(levels)
   var lowest: Cap? = none, measured_beyond = Set<Text>()
   for at, level in reverse levels {
     invariant if lowest is some(cap) { is_a_ceiling_that_counts(cap, levels, tolerance) }
@@ -34,14 +33,8 @@ pub fn find(levels: [Level], tolerance: Tolerance) -> Cap? {
     }
 
     counted = level.demands.filter(
-      each => not measured_beyond.has(each.resource)
-        and not allows_less(each, delivered[at], tolerance)
+      each => not measured_beyond.has(each.resource) and not heavier[at].outdid(each, tolerance)
     )
-    prove every each in level.demands {
-      allows_less(each, delivered[at], tolerance)
-        == is_outdone(each, level.clients, levels, tolerance)
-    }
-
     lowest = lowest_of(counted, lowest)
     add_resources(edit measured_beyond, level)
   }

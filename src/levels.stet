@@ -9,7 +9,7 @@ import ./rules {
   are_demands_of, has_sound_utilizations, has_demands_of, is_demand_of, measuring, usage_in,
   utilization_in, busy_in, has_distinct_resources, are_well_formed, has_possible_failures,
   is_rounded_from, mean_successes, has_service_of, is_response_of, is_failed_share_of,
-  timed_by_response, weighted_response,
+  timed_by_response, weighted_response, is_hang,
 }
 import ./run { Run, Usage }
 

@@ -1,20 +1,34 @@
 // Keeps runs comparable. Fifty clients that pause for a second are a lighter load than fifty that
 // don't pause, so client counts can only be compared among runs that pause alike.
-//
-// These functions expect runs that have passed the audit.
 
 part proofs/pauses
 
 import ./audit { Tolerance }
-import ./rules { fits_pause, is_prevailing, traffic_can_be_true, votes_for }
+import ./rules {
+  can_be_true, fits_pause, has_vote_on_pause, is_comparable, is_hang, is_prevailing,
+  traffic_can_be_true, votes_for,
+}
 import ./run { Run }
 
-// Nobody pauses in a hang, so what it gives as its pause means nothing.
-pub fn has_pause(run: Run) -> Bool { not run.is_hang() }
+// Returns the pause that runs are held to, if any. Nobody pauses in a hang, so it has no vote.
+pub fn required(runs: [Run], allows_mixed_pauses: Bool, tolerance: Tolerance) -> F64? {
+  spec voters = runs.filter(run => has_vote_on_pause(run, tolerance))
+  claim (result is none) == (allows_mixed_pauses or voters.size == 0)
+  claim if result is some(pause) { is_prevailing(pause, voters, tolerance) }
+  claim if runs.any(run => can_be_true(run, tolerance)) {
+    runs.any(run => can_be_true(run, tolerance) and is_comparable(run, result, tolerance))
+  }
+
+  if allows_mixed_pauses { return none }
+  paused =
+    runs.filter(run => not run.is_hang() and audit.inconsistencies(run, tolerance).is_empty())
+  prove identical(paused, voters)
+  prevailing(paused, tolerance)
+}
 
 // Returns the pause that the most runs fit, the shortest in a tie, or none if there are no runs.
-pub fn prevailing(runs: [Run], tolerance: Tolerance) -> F64? {
-  proved require runs.all(run => traffic_can_be_true(run, tolerance) and has_pause(run))
+fn prevailing(runs: [Run], tolerance: Tolerance) -> F64? {
+  proved require runs.all(run => traffic_can_be_true(run, tolerance) and not is_hang(run))
 
   claim (result is none) == runs.is_empty()
   claim if result is some(pause) { is_prevailing(pause, runs, tolerance) }
@@ -63,7 +77,8 @@ fn count_ranges(pause: F64, starts: [F64], ends: [F64]) -> Int {
   starts.partition_point(start => start <= pause) - ends.partition_point(end => end < pause)
 }
 
-// Says whether the run would have put about the same load on the system with this pause.
+// Says whether the run would have put about the same load on the system with this pause. It has
+// to have passed the audit. Any pause fits a hang.
 pub fn fits(run: Run, pause: F64, tolerance: Tolerance) -> Bool {
   claim result == fits_pause(run, pause, tolerance)
 

@@ -56,12 +56,16 @@ pub fn Run.implied_in_progress(self) -> F64 {
   @responding() + waiting(@failures_per_second, failure_seconds)
 }
 
-// A tool may write NaN for the mean time of no requests, and zero times that isn't zero.
+// The clients that are waiting for one kind of answer. A time that covers no requests is ignored,
+// since a tool may write NaN for it, and zero times that isn't zero.
 fn waiting(per_second: F64, seconds: F64) -> F64 {
   if per_second == 0.0 { 0.0 } else { per_second * seconds }
 }
 
-// The number of clients by the same law, since each one is either waiting or pausing.
-pub fn Run.implied_clients(self) -> F64 {
-  @implied_in_progress() + waiting(@requests_per_second, @pause_seconds)
+// The number of clients by Little's law, since each one is either waiting or pausing.
+pub fn Run.implied_clients(self) -> F64 { @implied_in_progress() + @pausing_clients() }
+
+// Nobody pauses in a hang, so its pause is ignored, whatever it is.
+fn Run.pausing_clients(self) -> F64 {
+  if @is_hang() { 0.0 } else { @requests_per_second * @pause_seconds }
 }

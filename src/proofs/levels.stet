@@ -111,7 +111,7 @@ pub proof fn hangs_deliver_nothing(level: Level, runs: [Run]) {
 
   require runs.all(has_possible_failures), runs.any(run => run.clients == level.clients)
   require is_rounded_from(level.useful_throughput, mean_successes(repeats))
-  require runs.all(run => run.clients != level.clients or run.requests_per_second == 0.0)
+  require runs.all(run => run.clients != level.clients or is_hang(run))
 
   claim level.useful_throughput == 0.0
 
@@ -121,7 +121,7 @@ pub proof fn hangs_deliver_nothing(level: Level, runs: [Run]) {
 }
 
 proof fn hangs_have_no_successes(runs: [Run]) {
-  require runs.all(run => run.requests_per_second == 0.0 and run.failures_per_second == 0.0)
+  require runs.all(run => is_hang(run) and run.failures_per_second == 0.0)
 
   claim runs.sum(run => run.requests_per_second - run.failures_per_second) == 0.0
 
@@ -143,7 +143,7 @@ pub proof fn hangs_are_marked(levels: [Level], runs: [Run]) {
   }
 
   claim every run in runs {
-    if run.requests_per_second == 0.0 {
+    if is_hang(run) {
       levels.any(level => level.clients == run.clients and level.has_hang)
     }
   }

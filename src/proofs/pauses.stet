@@ -3,7 +3,7 @@
 part of pauses
 
 proof fn fits_its_own_pause(run: Run, tolerance: Tolerance) {
-  require traffic_can_be_true(run, tolerance), run.requests_per_second != 0.0
+  require traffic_can_be_true(run, tolerance), not is_hang(run)
 
   claim fits_pause(run, run.pause_seconds, tolerance)
   claim shortest_fitting(run, tolerance) <= run.pause_seconds <= longest_fitting(run, tolerance)
@@ -18,9 +18,7 @@ spec fn is_ascending(xs: [F64]) -> Bool {
 }
 
 proof fn votes_are_begun_less_ended(runs: [Run], pause: F64, tolerance: Tolerance) {
-  require runs.all(
-    run => run.requests_per_second != 0.0 and fits_pause(run, run.pause_seconds, tolerance)
-  )
+  require runs.all(run => not is_hang(run) and fits_pause(run, run.pause_seconds, tolerance))
   require runs.all(run => 0.0 <= run.pause_seconds <= 1e18), pause >= 0.0
 
   claim votes_for(pause, runs, tolerance)

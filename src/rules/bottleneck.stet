@@ -74,14 +74,6 @@ pub spec fn was_measured(reading: Reading, runs: [Run]) -> Bool {
   }
 }
 
-// Says whether some load that's heavier than this one delivered more than a demand's ceiling,
-// beyond the tolerance.
-pub spec fn is_outdone(demand: Demand, load: Int, levels: [Level], tolerance: F64) -> Bool {
-  demand.ceiling is some(ceiling) and any level in levels {
-    level.clients > load and level.useful_throughput > (1.0 + tolerance) * ceiling
-  }
-}
-
 // Says whether these are the lightest passed over reading of each resource that has one. Its two
 // halves have names since each is an invariant of the loop that gathers them.
 pub spec fn are_passed_over(

@@ -51,7 +51,7 @@ pub spec fn run_misses_for(reason: Reason, run: Run, goal: Goal, tolerance: F64)
   match reason {
     :too_slow => timed_by_response(run) != 0.0
       and run.response_seconds > (1.0 + tolerance) * goal.response_seconds
-    :too_many_failed => run.requests_per_second != 0.0
+    :too_many_failed => not is_hang(run)
       and run.failures_per_second / run.requests_per_second > (1.0 + tolerance) * goal.failed_share
     :hang => false
   }

@@ -1,4 +1,4 @@
-// What a level holds, given the runs at its load.
+// What a level holds, given the runs at its load, and when one of its ceilings is outdone.
 
 part of rules
 
@@ -23,7 +23,7 @@ pub spec fn has_service_of(level: Level, repeats: [Run]) -> Bool {
   opaque
   is_response_of(level.response_seconds, repeats)
     and is_failed_share_of(level.failed_share, repeats)
-    and level.has_hang == repeats.any(run => run.requests_per_second == 0.0)
+    and level.has_hang == repeats.any(run => is_hang(run))
 }
 
 // This and is_failed_share_of are terms of their own since a function is proved against each.
@@ -99,6 +99,14 @@ pub spec fn busy_in(run: Run, resource: Text) -> F64 {
     usage.utilization * usage.capacity
   } else {
     0.0
+  }
+}
+
+// Says whether some load that's heavier than this one delivered more than a demand's ceiling,
+// beyond the tolerance.
+pub spec fn is_outdone(demand: Demand, load: Int, levels: [Level], tolerance: F64) -> Bool {
+  demand.ceiling is some(ceiling) and any level in levels {
+    level.clients > load and level.useful_throughput > (1.0 + tolerance) * ceiling
   }
 }
 

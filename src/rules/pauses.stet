@@ -4,7 +4,7 @@ part of rules
 
 // The pause is chosen by the consistent runs, leaving out hangs.
 pub spec fn has_vote_on_pause(run: Run, tolerance: F64) -> Bool {
-  run.requests_per_second != 0.0 and can_be_true(run, tolerance)
+  not is_hang(run) and can_be_true(run, tolerance)
 }
 
 // Of the runs' own pauses, the one that the most runs fit prevails, and the shortest in a tie.
@@ -21,10 +21,10 @@ pub spec fn votes_for(pause: F64, runs: [Run], tolerance: F64) -> Int {
   runs.count(run => fits_pause(run, pause, tolerance))
 }
 
-// A pause may be off by the tolerance times the interval between a client's requests. If nothing
-// finished, any pause fits.
+// A pause may be off by the tolerance times the interval between a client's requests. A hang fits
+// any pause.
 pub spec fn fits_pause(run: Run, pause: F64, tolerance: F64) -> Bool {
-  if run.requests_per_second == 0.0 { return true }
+  if is_hang(run) { return true }
   allowed = tolerance * F64(run.clients) / run.requests_per_second
   run.pause_seconds - allowed <= pause <= run.pause_seconds + allowed
 }

@@ -36,10 +36,13 @@ pub spec fn resources_can_be_true(resources: [Usage], tolerance: F64) -> Bool {
   }
 }
 
-// Says whether nothing finished in a run, and none of its other numbers is wrong. Its response
-// time, its failure time and its pause may hold anything.
+// A hang is a run in which no request finished, not even as a failure.
+pub spec fn is_hang(run: Run) -> Bool { run.requests_per_second == 0.0 }
+
+// Says whether a run is a hang, and none of its other numbers is wrong. Its response time, its
+// failure time and its pause may hold anything.
 pub spec fn is_sound_hang(run: Run, tolerance: F64) -> Bool {
-  run.requests_per_second == 0.0
+  is_hang(run)
     and run.failures_per_second == 0.0
     and run.clients >= 1
     and resources_can_be_true(run.resources, tolerance)
@@ -88,7 +91,7 @@ spec fn is_out_of_range(field: Field, run: Run) -> Bool {
     :requests_per_second => not is_measurement(run.requests_per_second)
     :failures_per_second => not is_measurement(run.failures_per_second)
     :response_seconds => timed_by_response(run) != 0.0 and not is_measurement(run.response_seconds)
-    :pause_seconds => run.requests_per_second != 0.0 and not is_measurement(run.pause_seconds)
+    :pause_seconds => not is_hang(run) and not is_measurement(run.pause_seconds)
     :failure_seconds => run.failures_per_second != 0.0
       and run.failure_seconds is some(seconds)
       and not is_measurement(seconds)
@@ -106,9 +109,9 @@ spec fn is_mismatch(quoted: Mismatch, reported: F64, implied: F64, tolerance: F6
     and not agrees(reported, implied, tolerance)
 }
 
-// If nothing finished, every client is waiting. A time that covers no requests adds none.
+// In a hang, every client is waiting. A time that covers no requests adds none.
 spec fn waiting_clients(run: Run) -> F64 {
-  if run.requests_per_second == 0.0 { return F64(run.clients) }
+  if is_hang(run) { return F64(run.clients) }
   timed = timed_by_response(run)
   failures = run.failures_per_second
   for_responses = if timed == 0.0 { 0.0 } else { timed * run.response_seconds }
@@ -116,8 +119,9 @@ spec fn waiting_clients(run: Run) -> F64 {
   for_responses + if failures == 0.0 { 0.0 } else { failures * seconds }
 }
 
+// Nobody pauses in a hang.
 spec fn pausing_clients(run: Run) -> F64 {
-  if run.requests_per_second == 0.0 { 0.0 } else { run.requests_per_second * run.pause_seconds }
+  if is_hang(run) { 0.0 } else { run.requests_per_second * run.pause_seconds }
 }
 
 // The requests per second that the response time covers.
