@@ -127,20 +127,16 @@ pub fn Report.excluded_within_capacity(self) -> Int? {
     }
   }
 
-  (met, guess) = match try @answer {
-    :between(met, _, estimate) => (met, try estimate)
-    :all_met(heaviest, bound) => (heaviest, try bound?.clients)
-    :unknown | :none_met(_) => return none
-  }
-
+  capacity = try goals.capacity_of(try @answer)
+  most = try capacity.estimate_or_bound
   @findings
     .filter_map(finding => if finding.verdict is :excluded(_) { finding.run.clients } else { none })
-    .filter(load => met < load <= guess)
+    .filter(load => capacity.met < load <= most)
     .min()
 }
 
 // The result in one line, with no line break at its end. For example:
-//   runs: 4 used, 1 excluded; peak: 1145/s at a load of 40.1; capacity: 18 clients; limit: cpu
+//   runs: 4 used, 1 excluded; peak: 1145/s at a load of 40.1; capacity: 18 clients (doubtful); limit: cpu
 pub fn Report.headline(self) -> Text {
   // It's one line, whatever the runs and resources are called.
   claim not result.has('\n') and not result.has('\r')

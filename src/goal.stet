@@ -44,6 +44,19 @@ pub type Answer =
   // There's a bound if the report has a cap, a pause and no decline, unless it would be above 1e18.
   | all_met(heaviest: Int, bound: ExtrapolatedBound?)
 
+// How many clients an answer allows. The goal was measured to be met up to `met`, and any estimate
+// or bound is at or above that.
+pub data Capacity { met: Int, estimate_or_bound: Int? }
+
+// Returns none if no load met the goal.
+pub fn capacity_of(found: Answer) -> Capacity? {
+  match found {
+    :between(met, _, estimate_or_bound) => Capacity { met, estimate_or_bound }
+    :all_met(met, most) => Capacity { met, estimate_or_bound: most?.clients }
+    :unknown | :none_met(_) => none
+  }
+}
+
 // The loads at which some run missed the goal by more than the tolerance. A level can't show that,
 // since a run that stalls finishes too few requests to move its numbers.
 data RunMisses { too_slow: Set<Int>, too_many_failed: Set<Int> }

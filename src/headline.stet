@@ -1,14 +1,13 @@
 // Writes a report's result in one line, for a build log.
 
 import ../scaling { Bottleneck, Point, Report }
-import ./goal { Answer }
+import ./goal { Answer, capacity_of }
 import ./summary { peak_load, run_counts }
 import ./words { clients, name, number }
 
 pub fn of(report: Report) -> Text {
   var text = "runs: {run_counts(report.findings)}; peak: {peak(report)}"
-  if report.answer is some(found) { text.add("; capacity: {capacity(found)}") }
-  if report.excluded_within_capacity() is not none { text.add(" (doubtful)") }
+  if report.answer is some(found) { text.add("; capacity: {capacity(found, report)}") }
 
   // This comes last, since a name may have a semicolon.
   "{text}; limit: {limit(report.bottleneck)}"
@@ -31,14 +30,14 @@ fn point(at: Point, fall: Int?) -> Text {
   "{number(at.useful_throughput)}/s at a load of {peak_load(at, fall)}"
 }
 
-fn capacity(found: Answer) -> Text {
-  match found {
-    :unknown => "unknown"
-    :none_met(_) => "none"
-    :between(met, _, estimate) => clients(estimate else met)
-    :all_met(_, some(bound)) => "{clients(bound.clients)} (extrapolation)"
-    :all_met(heaviest, none) => "{clients(heaviest)} (at least)"
-  }
+fn capacity(answer: Answer, report: Report) -> Text {
+  if answer is :unknown { return "unknown" }
+  found = capacity_of(answer) else return "none"
+  var text = clients(found.estimate_or_bound else found.met)
+  if answer is :all_met(_, some(_)) { text.add(" (extrapolation)") }
+  if answer is :all_met(_, none) { text.add(" (at least)") }
+  if report.excluded_within_capacity() is not none { text.add(" (doubtful)") }
+  text
 }
 
 fn limit(found: Bottleneck) -> Text {
