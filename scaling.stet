@@ -419,23 +419,17 @@ pub fn examine(runs: [Run], options: Options = Options {}) -> Report {
   bottleneck = limits.find(levels, saturation, options.tolerance)
   passed_over = limits.passed_over(levels, saturation, options.tolerance)
 
-  decline = peaks.decline(levels, options.tolerance)
-  measured = peaks.as_measured(levels, options.tolerance)
-  prove if decline is some(found) and measured is some(best) {
-    identical(found.best.useful_throughput, best.useful_throughput)
-  }
-
-  rise = peaks.rise(levels, options.tolerance)
-  fit = fit_of(levels, rise, measured, options.tolerance)
+  downturn = peaks.downturn_of(levels, options.tolerance)
+  fit = fit_of(levels, downturn, options.tolerance)
 
   cap = caps.find(levels, options.tolerance)
-  peak_overshoots = decline is none
+  peak_overshoots = downturn is none
     and fit is :fitted(_, peak)
     and cap is some(lowest)
     and caps.is_exceeded(lowest, peak, options.tolerance)
 
   // A bound supposes that throughput can rise to the cap, and a decline shows that it doesn't.
-  reachable_cap = if decline is none { cap } else { none }
+  reachable_cap = if downturn is none { cap } else { none }
   answer = options.goal.map(
     goal => goals.answer(goal, levels, used, reachable_cap, pause_seconds, options.tolerance)
   )
@@ -472,8 +466,8 @@ pub fn examine(runs: [Run], options: Options = Options {}) -> Report {
     levels,
     bottleneck,
     fit,
-    decline,
-    fall: measured?.fall,
+    decline: downturn?.decline,
+    fall: downturn?.fall,
     passed_over,
     cap,
     peak_overshoots,
@@ -502,11 +496,11 @@ fn reasons_to_exclude(run: Run, pause_seconds: F64?, tolerance: Tolerance) -> Li
   found
 }
 
-fn fit_of(levels: [Level], rise: Int?, measured: Measured?, tolerance: Tolerance) -> Fit {
+fn fit_of(levels: [Level], downturn: peaks.Downturn?, tolerance: Tolerance) -> Fit {
   productive = levels.filter(level => level.has_successes())
   if productive.size < law.parameter_count { return :too_few_loads(productive.size) }
   curve = law.fit(productive) else return :too_steep
-  :fitted(curve, peaks.of(curve, productive, rise, measured, tolerance))
+  :fitted(curve, peaks.of(curve, productive, downturn, tolerance))
 }
 
 proof fn hang_is_usable(run: Run, pause_seconds: F64?, tolerance: Tolerance) {

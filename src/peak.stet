@@ -4,9 +4,9 @@ import ./audit { Tolerance }
 import ./curve { Curve, Load }
 import ./levels { Level }
 import ./rules {
-  are_well_formed, has_neighbor_reaching, is_peak_of, is_before, is_at_best_level, is_best_level,
-  is_fall, is_from_best_to_heaviest, is_in_measured_range, stays_down, is_after, is_still_low,
-  is_highest, rise_of, agrees,
+  are_well_formed, has_fallen, is_after, is_before, is_best_level, is_downturn_of, is_fall,
+  is_highest, is_labeled_by_range, is_labeled_by_support, is_peak_of, is_still_low, rise_of,
+  stays_down,
 }
 
 pub data Point { clients: Load, useful_throughput: F64 }
@@ -34,52 +34,45 @@ pub type Peak =
 // A fall in useful throughput that was measured, and so depends on no curve.
 pub data Decline { best: Level, heaviest: Level }
 
-// Returns the fall from the best load to the heaviest, if it's more than the tolerance. The levels
-// go from the lightest to the heaviest.
-pub fn decline(levels: [Level], tolerance: Tolerance) -> Decline? {
+// How useful throughput rose to its best, and then fell and stayed down. The rise is the heaviest
+// load up to which it was always short of the best.
+pub data Downturn { decline: Decline, rise: Int?, fall: Int }
+
+// Returns none unless throughput fell and stayed down. It needs all the levels, from the lightest
+// to the heaviest, since one at which everything failed isn't fitted but may be the rise or the
+// fall.
+pub fn downturn_of(levels: [Level], tolerance: Tolerance) -> Downturn? {
   proved require are_well_formed(levels)
 
-  claim (result is not none) == levels.any(level => stays_down(level.clients, levels, tolerance))
-  claim if result is some(found) { is_from_best_to_heaviest(found, levels) }
+  claim (result is not none) == has_fallen(levels, tolerance)
+  claim if result is some(found) { is_downturn_of(found, levels, tolerance) }
 
   best = try levels.max_by(level => level.useful_throughput)
-  heaviest = try levels.last()
   prove is_best_level(best, levels)
-  prove falls_short(heaviest, best.useful_throughput, tolerance)
-    == stays_down(heaviest.clients, levels, tolerance)
-  if falls_short(heaviest, best.useful_throughput, tolerance) {
-    Decline { best, heaviest }
-  } else {
-    none
+  fall = try fall_after(best, levels, tolerance)
+  Downturn {
+    decline: Decline { best, heaviest: try levels.last() },
+    rise: rise_before(best, levels, tolerance),
+    fall,
   }
 }
 
-// Returns the best load and the fall, if there's a decline. It needs all the levels, from the
-// lightest to the heaviest, since one at which everything failed isn't fitted but may be the fall.
-pub fn as_measured(levels: [Level], tolerance: Tolerance) -> Measured? {
-  proved require are_well_formed(levels)
+fn fall_after(best: Level, levels: [Level], tolerance: Tolerance) -> Int? {
+  proved require are_well_formed(levels), is_best_level(best, levels)
 
-  claim (result is not none) == levels.any(level => stays_down(level.clients, levels, tolerance))
+  claim (result is not none) == has_fallen(levels, tolerance)
   claim every level in levels {
-    if is_fall(level.clients, levels, tolerance) {
-      result is some(found) and found.fall == level.clients
-    }
+    if is_fall(level.clients, levels, tolerance) { result == level.clients }
   }
 
-  claim if result is some(found) {
-    is_at_best_level(found, levels)
-      and is_fall(found.fall, levels, tolerance)
-      and found.useful_throughput > 0.0
-      and found.clients < found.fall
+  claim if result is some(fall) {
+    is_fall(fall, levels, tolerance) and best.useful_throughput > 0.0 and best.clients < fall
   }
 
-  best = try levels.max_by(level => level.useful_throughput)
-  prove is_best_level(best, levels)
   prove best.useful_throughput >= 0.0
-  prove not falls_short(best, best.useful_throughput, tolerance)
+  prove not falls_short(best, best, tolerance)
 
-  last_high =
-    try levels.find_last_where(level => not falls_short(level, best.useful_throughput, tolerance))
+  last_high = try levels.find_last_where(level => not falls_short(level, best, tolerance))
   prove every level in levels {
     if level.clients <= levels[last_high].clients {
       not stays_down(level.clients, levels, tolerance)
@@ -93,13 +86,11 @@ pub fn as_measured(levels: [Level], tolerance: Tolerance) -> Measured? {
 
   prove stays_down(fall.clients, levels, tolerance)
   prove is_fall(fall.clients, levels, tolerance)
-  Measured { clients: best.clients, useful_throughput: best.useful_throughput, fall: fall.clients }
+  fall.clients
 }
 
-// Returns the rise: the heaviest load up to which useful throughput was always short of the best.
-// Like the fall, it needs all the levels, from the lightest to the heaviest.
-pub fn rise(levels: [Level], tolerance: Tolerance) -> Int? {
-  proved require are_well_formed(levels)
+fn rise_before(best: Level, levels: [Level], tolerance: Tolerance) -> Int? {
+  proved require are_well_formed(levels), is_best_level(best, levels)
 
   claim result == rise_of(levels, tolerance)
   claim every level in levels {
@@ -113,13 +104,10 @@ pub fn rise(levels: [Level], tolerance: Tolerance) -> Int? {
     }
   }
 
-  best = try levels.max_by(level => level.useful_throughput)
-  prove is_best_level(best, levels)
   prove best.useful_throughput >= 0.0
-  prove not falls_short(best, best.useful_throughput, tolerance)
+  prove not falls_short(best, best, tolerance)
 
-  first_high =
-    try levels.find_where(level => not falls_short(level, best.useful_throughput, tolerance))
+  first_high = try levels.find_where(level => not falls_short(level, best, tolerance))
   prove every i, level in levels {
     is_still_low(level.clients, levels, tolerance) == (i < first_high)
   }
@@ -127,68 +115,53 @@ pub fn rise(levels: [Level], tolerance: Tolerance) -> Int? {
   levels.get(first_high - 1)?.clients
 }
 
-// Labels the peak of a curve that was fitted to these levels. If there's a fall, and the curve has
-// no peak between the rise and it, this returns the measured one.
-pub fn of(
-  curve: Curve,
-  fitted: [Level],
-  rise: Int?,
-  measured: Measured?,
-  tolerance: Tolerance,
-) -> Peak {
-  claim match result {
-    :confirmed(at) | :unconfirmed(at) => is_in_measured_range(at.clients, fitted)
-    :extrapolated(at) => not is_in_measured_range(at.clients, fitted)
-    :absent => curve.coordination == 0.0
-    :measured(best) => identical(measured, best)
+// Labels the peak of a curve that was fitted to these levels. If there's a downturn, and the curve
+// has no peak between its rise and its fall, this returns the measured one.
+pub fn of(curve: Curve, fitted: [Level], downturn: Downturn?, tolerance: Tolerance) -> Peak {
+  claim is_peak_of(result, curve, downturn?.rise, downturn?.fall)
+  claim is_labeled_by_range(result, fitted)
+  claim is_labeled_by_support(result, downturn?.decline, fitted, tolerance)
+  claim if result is :measured(peak) {
+    downturn is some(found)
+      and peak.clients == found.decline.best.clients
+      and identical(peak.useful_throughput, found.decline.best.useful_throughput)
+      and peak.fall == found.fall
   }
 
-  claim if measured is some(best) and best.clients < best.fall { is_before(result, best.fall) }
-  claim if measured is some(best) and rise is some(low) and low < best.clients {
+  claim if downturn is some(found) and found.decline.best.clients < found.fall {
+    is_before(result, found.fall)
+  }
+
+  claim if downturn is some(found)
+      and found.rise is some(low)
+      and low < found.decline.best.clients {
     every load: Int {
       if load <= low { is_after(result, load) }
     }
   }
 
-  claim is_peak_of(result, curve, rise, measured?.fall)
-  claim if result is :confirmed(at) | :unconfirmed(at) {
-    (result is :confirmed(_))
-      == (measured is some(best)
-        and agrees(best.useful_throughput, at.useful_throughput, tolerance)
-        and has_neighbor_reaching((1.0 - tolerance) * best.useful_throughput, at.clients, fitted))
-  }
-
   top = highest_point(curve)
-  if measured is some(best) and not (top is some(at) and is_between(at.clients, rise, best.fall)) {
-    return :measured(best)
+  if downturn is some(found) and not (top is some(at) and found.surrounds(at.clients)) {
+    return :measured(found.measured_peak())
   }
 
   point = top else return :absent
-  labeled(point, fitted, measured, tolerance)
+  labeled(point, fitted, downturn, tolerance)
 }
 
 // Says how far the measurements support the curve's own peak.
-fn labeled(point: Point, fitted: [Level], measured: Measured?, tolerance: Tolerance) -> Peak {
-  claim match result {
-    :confirmed(at) | :unconfirmed(at) =>
-      identical(at, point) and is_in_measured_range(at.clients, fitted)
-    :extrapolated(at) => identical(at, point) and not is_in_measured_range(at.clients, fitted)
-    else => false
-  }
-
-  claim if result is :confirmed(at) | :unconfirmed(at) {
-    (result is :confirmed(_))
-      == (measured is some(best)
-        and agrees(best.useful_throughput, at.useful_throughput, tolerance)
-        and has_neighbor_reaching((1.0 - tolerance) * best.useful_throughput, at.clients, fitted))
-  }
+fn labeled(point: Point, fitted: [Level], downturn: Downturn?, tolerance: Tolerance) -> Peak {
+  claim result is :confirmed(at) | :unconfirmed(at) | :extrapolated(at) and identical(at, point)
+  claim is_labeled_by_range(result, fitted)
+  claim is_labeled_by_support(result, downturn?.decline, fitted, tolerance)
 
   below =
     fitted.last_where(level => F64(level.clients) <= point.clients) else return :extrapolated(point)
   above = fitted.first_where(level => F64(level.clients) >= point.clients)
     else return :extrapolated(point)
-  best = measured?.useful_throughput else return :unconfirmed(point)
-  if not point.useful_throughput.is_near(best, tolerance * best) { return :unconfirmed(point) }
+  best = downturn?.decline.best else return :unconfirmed(point)
+  most = best.useful_throughput
+  if not point.useful_throughput.is_near(most, tolerance * most) { return :unconfirmed(point) }
   if falls_short(below, best, tolerance) and falls_short(above, best, tolerance) {
     return :unconfirmed(point)
   }
@@ -196,9 +169,15 @@ fn labeled(point: Point, fitted: [Level], measured: Measured?, tolerance: Tolera
   :confirmed(point)
 }
 
-fn is_between(load: Load, rise: Int?, fall: Int) -> Bool {
-  if rise is some(low) and load <= F64(low) { return false }
-  load < F64(fall)
+// Says whether a load is above any rise, and before the fall.
+fn Downturn.surrounds(self, load: Load) -> Bool {
+  if @rise is some(low) and load <= F64(low) { return false }
+  load < F64(@fall)
+}
+
+fn Downturn.measured_peak(self) -> Measured {
+  best = @decline.best
+  Measured { clients: best.clients, useful_throughput: best.useful_throughput, fall: @fall }
 }
 
 fn highest_point(curve: Curve) -> Point? {
@@ -211,6 +190,6 @@ fn highest_point(curve: Curve) -> Point? {
   Point { clients, useful_throughput: curve.throughput(clients) }
 }
 
-fn falls_short(level: Level, best: F64, tolerance: Tolerance) -> Bool {
-  level.useful_throughput < (1.0 - tolerance) * best
+fn falls_short(level: Level, best: Level, tolerance: Tolerance) -> Bool {
+  level.useful_throughput < (1.0 - tolerance) * best.useful_throughput
 }

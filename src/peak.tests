@@ -6,7 +6,15 @@ fn measured(points: [(Int, F64)]) -> List<Level> {
 }
 
 fn label(curve: Curve, levels: [Level]) -> Peak {
-  of(curve, levels, rise(levels, 0.05), as_measured(levels, 0.05), 0.05)
+  of(curve, levels, downturn_of(levels, 0.05), 0.05)
+}
+
+fn rise(levels: [Level], tolerance: Tolerance) -> Int? {
+  rise_before(try levels.max_by(level => level.useful_throughput), levels, tolerance)
+}
+
+fn decline(levels: [Level], tolerance: Tolerance) -> Decline? {
+  downturn_of(levels, tolerance)?.decline
 }
 
 // This peaks at exactly 16 clients.

@@ -11,5 +11,5 @@ import ./cap { Cap }
 import ./curve { Curve }
 import ./goal { Answer, ExtrapolatedBound, Goal, Miss, Reason }
 import ./levels { Demand, Level }
-import ./peak { Decline, Measured, Peak, Point }
+import ./peak { Decline, Downturn, Measured, Peak, Point }
 import ./run { Run, Usage }

@@ -37,6 +37,10 @@ pub spec fn stays_down(load: Int, levels: [Level], tolerance: F64) -> Bool {
   }
 }
 
+pub spec fn has_fallen(levels: [Level], tolerance: F64) -> Bool {
+  levels.any(level => stays_down(level.clients, levels, tolerance))
+}
+
 // The fall is the lightest load that stays down.
 pub spec fn is_fall(load: Int, levels: [Level], tolerance: F64) -> Bool {
   opaque
@@ -62,6 +66,23 @@ pub spec fn is_still_low(load: Int, levels: [Level], tolerance: F64) -> Bool {
 pub spec fn rise_of(levels: [Level], tolerance: F64) -> Int? {
   opaque
   levels.last_where(level => is_still_low(level.clients, levels, tolerance))?.clients
+}
+
+// Says whether a downturn has the levels' own decline, rise and fall, with the best level between
+// those two. It's all that labeling a peak has to know of them.
+pub spec fn is_downturn_of(found: Downturn, levels: [Level], tolerance: F64) -> Bool {
+  best = found.decline.best
+  is_from_best_to_heaviest(found.decline, levels)
+    and best.useful_throughput > 0.0
+    and found.rise == rise_of(levels, tolerance)
+    and (if found.rise is some(rise) { rise < best.clients })
+    and is_fall(found.fall, levels, tolerance)
+    and best.clients < found.fall
+    and every level in levels {
+      (if is_fall(level.clients, levels, tolerance) { level.clients == found.fall })
+        and is_still_low(level.clients, levels, tolerance)
+          == (found.rise is some(rise) and level.clients <= rise)
+    }
 }
 
 // Says whether a peak is the curve's own, or stands in for one that the measurements rule out.
@@ -97,6 +118,35 @@ pub spec fn is_at_best_level(peak: Measured, levels: [Level]) -> Bool {
   })
     and is_highest(peak.useful_throughput, levels)
     and beats_lighter(peak.clients, peak.useful_throughput, levels)
+}
+
+// The curve's own peak is extrapolated exactly when it's outside the fitted levels.
+pub spec fn is_labeled_by_range(peak: Peak, fitted: [Level]) -> Bool {
+  match peak {
+    :confirmed(at) | :unconfirmed(at) => is_in_measured_range(at.clients, fitted)
+    :extrapolated(at) => not is_in_measured_range(at.clients, fitted)
+    :measured(_) | :absent => true
+  }
+}
+
+// Inside them, it's confirmed exactly when it's close to the best throughput, and throughput was
+// measured to be high beside it, and to fall.
+pub spec fn is_labeled_by_support(
+  peak: Peak,
+  decline: Decline?,
+  fitted: [Level],
+  tolerance: F64,
+) -> Bool {
+  if peak is :confirmed(at) | :unconfirmed(at) {
+    (peak is :confirmed(_))
+      == (decline is some(found)
+        and agrees(found.best.useful_throughput, at.useful_throughput, tolerance)
+        and has_neighbor_reaching(
+          (1.0 - tolerance) * found.best.useful_throughput,
+          at.clients,
+          fitted,
+        ))
+  }
 }
 
 pub spec fn is_in_measured_range(load: F64, levels: [Level]) -> Bool {
