@@ -3,11 +3,12 @@
 
 import ./audit { Tolerance }
 import ./cap { Cap }
-import ./levels { Level }
+import ./levels { Level, hangs_are_marked }
 import ./rounding { rounded, rounded_down }
 import ./rules {
-  are_reasons_of, are_well_formed, is_answer_of, is_bound_of, is_estimate_of, misses, reaches,
-  run_misses_for, some_run_misses_for,
+  are_levels_of, only_a_bound_goes_beyond, stops_short_of_each_miss, are_reasons_of,
+  are_well_formed, is_answer_of, is_bound_of, is_estimate_of, misses, reaches, run_misses_for,
+  some_run_misses_for,
 }
 import ./run { Run }
 
@@ -71,17 +72,19 @@ pub fn answer(
   tolerance: Tolerance,
 ) -> Answer {
   proved require are_well_formed(levels), levels.all(level => level.clients >= 1)
+  proved require are_levels_of(levels, runs)
 
   claim is_answer_of(result, goal, levels, runs, cap, pause_seconds, tolerance)
   claim every level in levels {
     if misses(level, runs, goal, tolerance) { not reaches(result, level.clients) }
   }
 
-  claim every load: Int {
-    if reaches(result, load) and levels.all(level => level.clients < load) {
-      result is :all_met(heaviest, some(_)) and heaviest < load
-    }
+  claim stops_short_of_each_miss(result, goal, levels, runs, tolerance) by {
+    hangs_are_marked(levels, runs)
   }
+
+  claim only_a_bound_goes_beyond(result, levels)
+  claim if result is :all_met(_, some(_)) { cap is not none }
 
   heaviest = levels.last() else return :unknown
   run_misses = run_misses_of(runs, goal, tolerance)

@@ -9,7 +9,8 @@ import ./rules {
   are_demands_of, has_sound_utilizations, has_demands_of, is_demand_of, measuring, usage_in,
   utilization_in, busy_in, has_distinct_resources, are_well_formed, has_possible_failures,
   is_rounded_from, mean_successes, has_service_of, is_response_of, is_failed_share_of,
-  timed_by_response, weighted_response, is_hang,
+  timed_by_response, weighted_response, is_hang, are_levels_of, counts_hangs_as_zero,
+  counts_only_successes, has_only_measured_demands, has_possible_utilizations,
 }
 import ./run { Run, Usage }
 
@@ -68,13 +69,7 @@ pub fn levels_of(runs: [Run]) -> List<Level> {
     any level in result { level.clients == run.clients }
   }
 
-  claim every level in result {
-    is_rounded_from(
-      level.useful_throughput,
-      mean_successes(runs.filter(run => run.clients == level.clients)),
-    )
-  }
-
+  claim counts_only_successes(result, runs)
   claim if runs.all(has_distinct_resources) {
     every level in result {
       has_demands_of(level, runs.filter(run => run.clients == level.clients))
@@ -83,6 +78,20 @@ pub fn levels_of(runs: [Run]) -> List<Level> {
 
   claim every level in result {
     has_service_of(level, runs.filter(run => run.clients == level.clients))
+  }
+
+  // The rest follow from those, and are what the later stages rely on.
+  claim if runs.all(has_distinct_resources) { are_levels_of(result, runs) }
+  claim if runs.all(has_possible_failures) { counts_hangs_as_zero(result, runs) } by {
+    hangs_count_as_zero(result, runs)
+  }
+
+  claim every level in result {
+    if runs.all(has_distinct_resources) and runs.all(has_possible_utilizations) {
+      has_sound_utilizations(level) and has_only_measured_demands(level, runs)
+    }
+  } by {
+    demands_were_measured(level, runs)
   }
 
   repeats = runs.group_by(run => run.clients)

@@ -5,24 +5,19 @@ part proofs/pauses
 
 import ./audit { Tolerance }
 import ./rules {
-  can_be_true, fits_pause, has_vote_on_pause, is_comparable, is_hang, is_prevailing,
-  traffic_can_be_true, votes_for,
+  fits_pause, has_vote_on_pause, is_hang, is_pause_of, is_prevailing, traffic_can_be_true,
+  votes_for,
 }
 import ./run { Run }
 
 // Returns the pause that runs are held to, if any. Nobody pauses in a hang, so it has no vote.
 pub fn required(runs: [Run], allows_mixed_pauses: Bool, tolerance: Tolerance) -> F64? {
-  spec voters = runs.filter(run => has_vote_on_pause(run, tolerance))
-  claim (result is none) == (allows_mixed_pauses or voters.size == 0)
-  claim if result is some(pause) { is_prevailing(pause, voters, tolerance) }
-  claim if runs.any(run => can_be_true(run, tolerance)) {
-    runs.any(run => can_be_true(run, tolerance) and is_comparable(run, result, tolerance))
-  }
+  claim is_pause_of(result, runs, allows_mixed_pauses, tolerance)
 
   if allows_mixed_pauses { return none }
   paused =
     runs.filter(run => not run.is_hang() and audit.inconsistencies(run, tolerance).is_empty())
-  prove identical(paused, voters)
+  prove identical(paused, runs.filter(run => has_vote_on_pause(run, tolerance)))
   prevailing(paused, tolerance)
 }
 

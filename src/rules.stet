@@ -4,7 +4,9 @@
 // `opaque` changes no meaning. It keeps the prover out of a large term until it has to look inside.
 
 part rules/runs, rules/pauses, rules/levels, rules/bottleneck, rules/peak, rules/cap, rules/goal
+part rules/verdicts, rules/report
 
+import ../scaling { Options, Report }
 import ./audit { Field, Inconsistency, Mismatch }
 import ./bottleneck { Bottleneck, Reading }
 import ./cap { Cap }
@@ -13,3 +15,4 @@ import ./goal { Answer, ExtrapolatedBound, Goal, Miss, Reason }
 import ./levels { Demand, Level }
 import ./peak { Decline, Downturn, Measured, Peak, Point }
 import ./run { Run, Usage }
+import ./screening { Finding }

@@ -54,16 +54,11 @@ proof fn one_more_run(before: Totals?, after: Totals?, resource: Text, runs: [Ru
 }
 
 // Each of a level's demands is of a resource that was measured, and its utilization is a number.
-pub proof fn demands_were_measured(level: Level, runs: [Run]) {
+proof fn demands_were_measured(level: Level, runs: [Run]) {
   require has_demands_of(level, runs.filter(run => run.clients == level.clients))
-  require every run in runs { run.resources.all(usage => usage.utilization >= 0.0) }
+  require runs.all(has_possible_utilizations)
 
-  claim has_sound_utilizations(level)
-  claim every demand in level.demands {
-    any run in runs {
-      run.clients == level.clients and run.resources.any(usage => usage.resource == demand.resource)
-    }
-  }
+  claim has_sound_utilizations(level) and has_only_measured_demands(level, runs)
 
   repeats = runs.filter(run => run.clients == level.clients)
 
@@ -105,8 +100,23 @@ proof fn utilization_is_not_negative(runs: [Run], resource: Text) {
   if runs.size > 0 { utilization_is_not_negative(runs[..runs.size - 1], resource) }
 }
 
+proof fn hangs_count_as_zero(levels: [Level], runs: [Run]) {
+  require runs.all(has_possible_failures), counts_only_successes(levels, runs)
+  require every level in levels { runs.any(run => run.clients == level.clients) }
+
+  claim counts_hangs_as_zero(levels, runs)
+
+  prove every level in levels {
+    if runs.all(run => run.clients != level.clients or is_hang(run)) {
+      level.useful_throughput == 0.0
+    }
+  } by {
+    hangs_deliver_nothing(level, runs)
+  }
+}
+
 // A level has no useful throughput if nothing finished in any of its runs.
-pub proof fn hangs_deliver_nothing(level: Level, runs: [Run]) {
+proof fn hangs_deliver_nothing(level: Level, runs: [Run]) {
   spec repeats = runs.filter(run => run.clients == level.clients)
 
   require runs.all(has_possible_failures), runs.any(run => run.clients == level.clients)
@@ -137,10 +147,7 @@ proof fn response_totals_agree(runs: [Run]) {
 
 // Each hang is at a level that says so.
 pub proof fn hangs_are_marked(levels: [Level], runs: [Run]) {
-  require every run in runs { levels.any(level => level.clients == run.clients) }
-  require every level in levels {
-    has_service_of(level, runs.filter(run => run.clients == level.clients))
-  }
+  require are_levels_of(levels, runs)
 
   claim every run in runs {
     if is_hang(run) {

@@ -2,6 +2,13 @@
 
 part of rules
 
+pub spec fn is_saturated(demand: Demand, saturation: F64) -> Bool {
+  demand.utilization >= threshold_of(saturation)
+}
+
+// A utilization may be short of the caller's threshold by rounding beyond its eleventh digit.
+spec fn threshold_of(saturation: F64) -> F64 { (1.0 - 1e-11) * saturation }
+
 // The limit is the busiest of the saturated readings that aren't passed over, at the lightest load
 // that has any. If there are none, it's the busiest reading of all that's given.
 pub spec fn is_bottleneck_of(
@@ -63,14 +70,6 @@ pub spec fn is_reading_of(reading: Reading, levels: [Level]) -> Bool {
   any level in levels {
     level.clients == reading.clients
       and level.demands.any(demand => identical(demand, reading.demand))
-  }
-}
-
-// Says whether one of these runs measured a reading's resource at its load.
-pub spec fn was_measured(reading: Reading, runs: [Run]) -> Bool {
-  any run in runs {
-    run.clients == reading.clients
-      and run.resources.any(usage => usage.resource == reading.demand.resource)
   }
 }
 

@@ -165,6 +165,36 @@ spec fn whole_part(x: F64) -> F64 {
   if x.round() - x <= 1e-11 * x { x.round() } else { x.floor() }
 }
 
+// Says whether an answer stops short of each level that missed the goal, and of each run that hung
+// or missed it by more than the tolerance, whatever its repeats did.
+pub spec fn stops_short_of_each_miss(
+  answer: Answer,
+  goal: Goal,
+  levels: [Level],
+  runs: [Run],
+  tolerance: F64,
+) -> Bool {
+  (every level in levels {
+    if misses(level, runs, goal, tolerance) { not reaches(answer, level.clients) }
+  })
+    and every run in runs {
+      if is_hang(run)
+          or run_misses_for(:too_slow, run, goal, tolerance)
+          or run_misses_for(:too_many_failed, run, goal, tolerance) {
+        not reaches(answer, run.clients)
+      }
+    }
+}
+
+// Only a bound, which is labeled as extrapolation, goes beyond the loads that were measured.
+pub spec fn only_a_bound_goes_beyond(answer: Answer, levels: [Level]) -> Bool {
+  every load: Int {
+    if reaches(answer, load) and levels.all(level => level.clients < load) {
+      answer is :all_met(heaviest, some(_)) and heaviest < load
+    }
+  }
+}
+
 // Says whether an answer has the goal as met, estimated or bounded at or beyond a load.
 pub spec fn reaches(answer: Answer, load: Int) -> Bool {
   match answer {

@@ -2,6 +2,43 @@
 
 part of rules
 
+// Says whether there's a level for each distinct load of these runs, from the lightest to the
+// heaviest, and each has the demands and the service of just the runs at its load.
+pub spec fn are_levels_of(levels: [Level], runs: [Run]) -> Bool {
+  (every i in 1..levels.size { levels[i - 1].clients < levels[i].clients })
+    and (every run in runs { levels.any(level => level.clients == run.clients) })
+    and every level in levels {
+      repeats = runs.filter(run => run.clients == level.clients)
+      runs.any(run => run.clients == level.clients)
+        and has_demands_of(level, repeats)
+        and has_service_of(level, repeats)
+    }
+}
+
+// Says whether each level's useful throughput is the mean of its runs' requests less their
+// failures.
+pub spec fn counts_only_successes(levels: [Level], runs: [Run]) -> Bool {
+  every level in levels {
+    is_rounded_from(
+      level.useful_throughput,
+      mean_successes(runs.filter(run => run.clients == level.clients)),
+    )
+  }
+}
+
+// Says whether each level whose runs all hung has no useful throughput.
+pub spec fn counts_hangs_as_zero(levels: [Level], runs: [Run]) -> Bool {
+  every level in levels {
+    if runs.all(run => run.clients != level.clients or is_hang(run)) {
+      level.useful_throughput == 0.0
+    }
+  }
+}
+
+pub spec fn productive_levels(levels: [Level]) -> [Level] {
+  levels.filter(level => level.useful_throughput > 0.0)
+}
+
 // Says whether the levels go from the lightest to the heaviest, with no negative or NaN throughput.
 pub spec fn are_well_formed(levels: [Level]) -> Bool {
   every i, level in levels {
@@ -12,6 +49,17 @@ pub spec fn are_well_formed(levels: [Level]) -> Bool {
 // Says whether none of a level's utilizations is negative or NaN.
 pub spec fn has_sound_utilizations(level: Level) -> Bool {
   level.demands.all(demand => demand.utilization >= 0.0)
+}
+
+// Says whether each of a level's demands is of a resource that one of these runs measured there.
+pub spec fn has_only_measured_demands(level: Level, runs: [Run]) -> Bool {
+  every demand in level.demands { was_measured(demand.resource, level.clients, runs) }
+}
+
+pub spec fn was_measured(resource: Text, load: Int, runs: [Run]) -> Bool {
+  any run in runs {
+    run.clients == load and run.resources.any(usage => usage.resource == resource)
+  }
 }
 
 pub spec fn mean_successes(runs: [Run]) -> F64 {

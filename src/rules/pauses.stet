@@ -2,6 +2,29 @@
 
 part of rules
 
+// The report's pause is the prevailing one, so it never excludes all the consistent runs.
+pub spec fn is_pause_of(
+  found: F64?,
+  runs: [Run],
+  allows_mixed_pauses: Bool,
+  tolerance: F64,
+) -> Bool {
+  voters = runs.filter(run => has_vote_on_pause(run, tolerance))
+  (found is none) == (allows_mixed_pauses or voters.size == 0)
+    and (if found is some(pause) { is_prevailing(pause, voters, tolerance) })
+    and if runs.any(run => can_be_true(run, tolerance)) {
+      runs.any(run => is_usable(run, found, tolerance))
+    }
+}
+
+pub spec fn is_usable(run: Run, pause_seconds: F64?, tolerance: F64) -> Bool {
+  can_be_true(run, tolerance) and is_comparable(run, pause_seconds, tolerance)
+}
+
+pub spec fn usable_runs(runs: [Run], pause_seconds: F64?, tolerance: F64) -> [Run] {
+  runs.filter(run => is_usable(run, pause_seconds, tolerance))
+}
+
 // The pause is chosen by the consistent runs, leaving out hangs.
 pub spec fn has_vote_on_pause(run: Run, tolerance: F64) -> Bool {
   not is_hang(run) and can_be_true(run, tolerance)
@@ -32,18 +55,4 @@ pub spec fn fits_pause(run: Run, pause: F64, tolerance: F64) -> Bool {
 // Says whether a run fits the report's pause, if it has one.
 pub spec fn is_comparable(run: Run, pause_seconds: F64?, tolerance: F64) -> Bool {
   if pause_seconds is some(pause) { fits_pause(run, pause, tolerance) } else { true }
-}
-
-// Says whether a reason for excluding a run is true, in a report that holds runs to this pause.
-pub spec fn is_true_in_report(
-  reason: Inconsistency,
-  run: Run,
-  pause_seconds: F64?,
-  tolerance: F64,
-) -> Bool {
-  if reason is :pause_differs(quoted) {
-    identical(pause_seconds, quoted) and not is_comparable(run, pause_seconds, tolerance)
-  } else {
-    is_true_of(reason, run, tolerance)
-  }
 }

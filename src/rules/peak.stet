@@ -85,6 +85,27 @@ pub spec fn is_downturn_of(found: Downturn, levels: [Level], tolerance: F64) -> 
     }
 }
 
+// The curve's own peak is never denied, and gives way to the best level only if the rise or the
+// fall rules it out.
+pub spec fn is_peak_given(
+  peak: Peak,
+  curve: Curve,
+  levels: [Level],
+  decline: Decline?,
+  fall: Int?,
+  tolerance: F64,
+) -> Bool {
+  opaque
+  productive = productive_levels(levels)
+  is_peak_of(peak, curve, rise_of(levels, tolerance), fall)
+    and is_labeled_by_support(peak, decline, productive, tolerance)
+    and if peak is :measured(best) {
+      is_at_best_level(best, levels)
+        and productive.any(level => level.clients == best.clients)
+        and is_fall(best.fall, levels, tolerance)
+    }
+}
+
 // Says whether a peak is the curve's own, or stands in for one that the measurements rule out.
 // The rise only counts if there's a fall.
 pub spec fn is_peak_of(peak: Peak, curve: Curve, rise: Int?, fall: Int?) -> Bool {
@@ -162,6 +183,25 @@ pub spec fn has_neighbor_reaching(throughput: F64, load: F64, levels: [Level]) -
     is_just_above = F64(level.clients) >= load
       and not any j in 0..i { F64(levels[j].clients) >= load }
     (is_just_below or is_just_above) and not (level.useful_throughput < throughput)
+  }
+}
+
+// Says whether a peak's throughput is within the tolerance of the best that was measured.
+pub spec fn is_near_the_best(at: Point, levels: [Level], tolerance: F64) -> Bool {
+  any best in levels {
+    is_highest(best.useful_throughput, levels)
+      and agrees(best.useful_throughput, at.useful_throughput, tolerance)
+  }
+}
+
+// If throughput has fallen, this says whether there's a peak, before the fall and above every load
+// at which throughput had yet to come near its best.
+pub spec fn is_between_rise_and_fall(peak: Peak, levels: [Level], tolerance: F64) -> Bool {
+  every level in levels {
+    (if is_fall(level.clients, levels, tolerance) { is_before(peak, level.clients) })
+      and if has_fallen(levels, tolerance) and is_still_low(level.clients, levels, tolerance) {
+        is_after(peak, level.clients)
+      }
   }
 }
 

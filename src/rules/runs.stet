@@ -53,9 +53,13 @@ pub spec fn is_sound_hang(run: Run, tolerance: F64) -> Bool {
     })
 }
 
-// This and the next are as much of being consistent as the levels' proofs need.
+// This and the next two are as much of being consistent as the levels' proofs need.
 pub spec fn has_possible_failures(run: Run) -> Bool {
   0.0 <= run.failures_per_second <= run.requests_per_second <= 1e18
+}
+
+pub spec fn has_possible_utilizations(run: Run) -> Bool {
+  run.resources.all(usage => usage.utilization >= 0.0)
 }
 
 pub spec fn has_distinct_resources(run: Run) -> Bool {
