@@ -232,7 +232,7 @@ pub fn examine(runs: [Run], options: Options = Options {}) -> Report {
   )
 
   Report {
-    findings: screening.with_doubts(take screened.findings, curve, tolerance),
+    findings: screened.findings(runs, curve, tolerance),
     pause_seconds: screened.pause_seconds,
     levels,
     bottleneck,

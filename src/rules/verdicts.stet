@@ -38,6 +38,29 @@ pub spec fn gives_only_true_reasons(
   }
 }
 
+// These two carry what the screening proved of each run to where the findings are made.
+pub spec fn are_reasons_for_each(
+  reasons: [List<Inconsistency>],
+  runs: [Run],
+  pause_seconds: F64?,
+  tolerance: F64,
+) -> Bool {
+  reasons.size == runs.size and every i, run in runs {
+    are_reasons_to_exclude(reasons[i], run, pause_seconds, tolerance)
+  }
+}
+
+pub spec fn are_reasons_to_exclude(
+  reasons: [Inconsistency],
+  run: Run,
+  pause_seconds: F64?,
+  tolerance: F64,
+) -> Bool {
+  (reasons.size == 0) == is_usable(run, pause_seconds, tolerance)
+    and (if is_sound_hang(run, tolerance) { reasons.size == 0 })
+    and reasons.all(reason => is_true_in_report(reason, run, pause_seconds, tolerance))
+}
+
 // Says whether a reason for excluding a run is true, in a report that holds runs to this pause.
 pub spec fn is_true_in_report(
   reason: Inconsistency,
