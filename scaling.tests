@@ -1,4 +1,4 @@
-import ./src/samples { failing, lawful, pausing, steady, steady_with_pause, using }
+import ./src/samples { failing, lawful, pausing, steady, steady_with_pause, steep_fall, using }
 
 test "each run gets a verdict, in order" {
   runs = [steady(8, 400.0), Run { ..steady(4, 300.0), clients: 0 }, steady(1, 100.0)]
@@ -90,7 +90,7 @@ test "a plateau isn't reported as a confirmed peak" {
 }
 
 test "a collapse is reported even with no curve" {
-  steep = examine([steady(100, 1000.0), steady(200, 400.0), steady(400, 150.0)])
+  steep = examine(steep_fall())
   expect steep.fit is :too_steep and steep.decline?.best.clients == 100
   dead = examine([steady(8, 400.0), failing(steady(16, 9000.0), 9000.0)])
   expect dead.decline?.heaviest.useful_throughput == 0.0

@@ -1,5 +1,5 @@
 import ./run { Usage }
-import ./samples { failing, hung, steady, using }
+import ./samples { failing, hung, steady, timed_apart, using }
 
 fn demands(runs: [Run]) -> List<Demand> { levels_of(runs)[0].demands }
 
@@ -90,13 +90,7 @@ test "a response time and a failed share are over requests, and not over runs" {
 }
 
 test "failures that are timed apart have no weight in the response time" {
-  apart = Run {
-    ..failing(steady(10, 1000.0), 500.0),
-    response_seconds: 0.018,
-    failure_seconds: 0.002,
-  }
-
-  expect response_and_share([steady(10, 1000.0), apart]) == (0.0126666666667, 0.25)
+  expect response_and_share([steady(10, 1000.0), timed_apart()]) == (0.0126666666667, 0.25)
 }
 
 test "a response time that covers no requests adds nothing to a level" {

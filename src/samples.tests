@@ -1,5 +1,6 @@
-// Runs for the tests to start from.
+// Runs and options for the tests to start from.
 
+import ../scaling { Goal, Options }
 import ./run { Run, Usage }
 
 // A run with no failures and no pause, whose response time is just what Little's law requires.
@@ -63,3 +64,33 @@ pub fn long_ramp() -> List<Run> {
 
 // The same test, stopped before anything is saturated.
 pub fn short_ramp() -> List<Run> { long_ramp()[..4] }
+
+// Throughput is still rising at the heaviest load, where a response takes 16 ms.
+pub fn rising_ramp() -> List<Run> {
+  [steady(1, 100.0), steady(8, 700.0), steady(16, 1230.0), steady(32, 1975.0)]
+}
+
+// Throughput falls faster than any curve can.
+pub fn steep_fall() -> List<Run> {
+  [steady(100, 1000.0), steady(200, 400.0), steady(400, 150.0)]
+}
+
+// Throughput levels off at the 100/s that the database allows, and the curve peaks just above that.
+pub fn plateau() -> List<Run> {
+  [
+    steady(1, 71.4),
+    steady(2, 89.7),
+    steady(4, 98.4),
+    steady(8, 100.0),
+    steady(16, 100.0),
+    using(steady(32, 100.0), [("db", 1.0)]),
+  ]
+}
+
+// Half of the requests fail quickly, and the response time covers just the others.
+pub fn timed_apart() -> Run {
+  Run { ..failing(steady(10, 1000.0), 500.0), response_seconds: 0.018, failure_seconds: 0.002 }
+}
+
+// The default options, with a goal of this response time.
+pub fn within(response_seconds: F64) -> Options { Options { goal: Goal { response_seconds } } }

@@ -1,5 +1,5 @@
 import ../scaling { Run, Usage, examine }
-import ./samples { failing, hung, lawful, pausing, steady, using }
+import ./samples { failing, hung, lawful, pausing, steady, steep_fall, using }
 
 fn says(runs: [Run], line: Str) -> Bool { of(examine(runs)).lines().has(line) }
 
@@ -33,7 +33,7 @@ test "the text says when there's no peak to rely on" {
     "Peak: none, since the curve shows no cost of coordination",
   )
   expect says(
-    [steady(100, 1000.0), steady(200, 400.0), steady(400, 150.0)],
+    steep_fall(),
     "No curve: throughput falls too steeply to fit one, so add runs at lighter loads",
   )
 }

@@ -2,7 +2,7 @@
 
 import scaling { Cap, Options, Run, examine }
 
-import ../src/samples { hung, lawful, long_ramp, short_ramp, steady, using }
+import ../src/samples { hung, lawful, long_ramp, plateau, short_ramp, steady, using }
 
 test "a peak that the database doesn't allow overshoots, though nothing is saturated" {
   report = examine(short_ramp())
@@ -26,15 +26,7 @@ test "a peak overshoots a resource that the heaviest load didn't measure" {
 }
 
 test "a peak has to exceed the cap by more than the tolerance" {
-  runs = [
-    steady(1, 71.4),
-    steady(2, 89.7),
-    steady(4, 98.4),
-    steady(8, 100.0),
-    steady(16, 100.0),
-    using(steady(32, 100.0), [("db", 1.0)]),
-  ]
-
+  runs = plateau()
   report = examine(runs)
   expect "{report}".contains("about 102/s") and not report.peak_overshoots
   expect examine(runs, Options { tolerance: 0.01 }).peak_overshoots
@@ -103,17 +95,17 @@ test "the cap's name can't forge a line" {
 }
 
 // A resource may be idle at a load, or go unmeasured there.
-type Hundreds = Int where 1 <= it <= 6
+type RateInHundreds = Int where 1 <= it <= 6
 type Quarters = Int where 0 <= it <= 4
-data Sample { rate: Hundreds, cpu: Quarters?, db: Quarters? }
+data SparseReadings { rate: RateInHundreds, cpu: Quarters?, db: Quarters? }
 
-fn Sample.run(self, clients: Int) -> Run {
+fn SparseReadings.run(self, clients: Int) -> Run {
   readings =
     [("cpu", @cpu), ("db", @db)].filter_map(((name, busy)) => ("{name}", F64(try busy) / 4.0))
   using(steady(clients, 100.0 * F64(@rate)), readings)
 }
 
-test "a heavier run that shows nothing new never lifts the cap" (samples: [Sample; 4]) {
+test "a heavier run that shows nothing new never lifts the cap" (samples: [SparseReadings; 4]) {
   runs = List.filled_by(samples.size, i => samples[i].run(i + 1))
   cap = examine(runs).cap else return
   readings = each<List<(Text, F64)>>([], [("net", 0.0)], [("net", 0.01)])

@@ -2,9 +2,7 @@
 
 import scaling { Goal, Options, Report, Run, examine }
 
-import ../src/samples { failing, hung, steady, using }
-
-fn within(response_seconds: F64) -> Options { Options { goal: Goal { response_seconds } } }
+import ../src/samples { failing, hung, steady, using, within }
 
 // The collapse doesn't obey Little's law, so it's excluded.
 fn with_collapse_at(clients: Int) -> Report {
@@ -35,8 +33,8 @@ test "the run has to be above the load that met the goal, and not above the boun
 }
 
 type Clients = Int where -1 <= it <= 50
-type Flaw = too_slow | overfull | not_a_number | other_pause | hang_with_none_in_progress
-data Spoiled { clients: Clients, flaw: Flaw }
+type Spoiler = too_slow | overfull | not_a_number | other_pause | hang_with_none_in_progress
+data Spoiled { clients: Clients, flaw: Spoiler }
 
 fn Spoiled.run(self) -> Run {
   run = steady(@clients, 1000.0)

@@ -2,11 +2,7 @@
 
 import scaling { Measured, Options, Report, Run, examine }
 
-import ../src/samples { failing, lawful, steady }
-
-fn base() -> List<Run> {
-  [steady(1, 100.0), steady(8, 700.0), steady(16, 1230.0), steady(32, 1975.0)]
-}
+import ../src/samples { failing, lawful, rising_ramp, steady, steep_fall }
 
 // A run that finishes 5000 requests/s, of which only a few succeed.
 fn collapsed(clients: Int, successes: F64) -> Run {
@@ -24,19 +20,19 @@ test "the peak isn't put beyond a collapse, or denied" {
     [collapsed(64, 10.0), collapsed(96, 1.0)],
   )
 
-  expect peak_line(examine(base() + heavier))
+  expect peak_line(examine(rising_ramp() + heavier))
     == "Peak (measured): 1975/s at 32 clients. Throughput had fallen by 64 clients, and the curve doesn't follow that."
 }
 
 test "a dip isn't the fall if throughput recovers to within the tolerance" {
-  runs = base() + [steady(34, 1500.0), steady(36, 1950.0), collapsed(40, 10.0)]
+  runs = rising_ramp() + [steady(34, 1500.0), steady(36, 1950.0), collapsed(40, 10.0)]
   (tolerance, fall) = each((0.05, 40), (0.01, 34))
   expect peak_line(examine(runs, Options { tolerance }))
     == "Peak (measured): 1975/s at 32 clients. Throughput had fallen by {fall} clients, and the curve doesn't follow that."
 }
 
 test "a curve that follows the fall keeps its peak" {
-  expect peak_line(examine(base() + [collapsed(64, 100.0)]))
+  expect peak_line(examine(rising_ramp() + [collapsed(64, 100.0)]))
     == "Peak (unconfirmed): about 1780/s at a load of 36.4. The measurements don't bear it out."
 }
 
@@ -50,7 +46,7 @@ test "an extrapolated peak stands only if it's before the fall" {
 }
 
 test "with no decline, there may be no peak" {
-  report = examine(base())
+  report = examine(rising_ramp())
   expect report.decline is none and report.fit is :fitted(_, :absent)
 }
 
@@ -62,7 +58,7 @@ test "with no curve, a collapse is only a decline" {
 
 test "the fall is reported with no curve" {
   expect examine([steady(8, 700.0), collapsed(64, 0.0), collapsed(96, 0.0)]).fall == 64
-  steep = examine([steady(100, 1000.0), steady(200, 400.0), steady(400, 150.0)])
+  steep = examine(steep_fall())
   expect steep.fit is :too_steep and steep.fall == 200
 }
 
@@ -72,16 +68,16 @@ test "a service that never succeeded has nothing to fall from" {
 }
 
 test "a program can read a measured peak, whose load is the lightest of the best" {
-  report = examine(base() + [steady(36, 1975.0), collapsed(40, 0.0)])
+  report = examine(rising_ramp() + [steady(36, 1975.0), collapsed(40, 0.0)])
   expect report.fit is :fitted(_, :measured(peak))
     and peak == Measured { clients: 32, useful_throughput: 1975.0, fall: 40 }
   expect report.decline?.best.clients == 32
 }
 
 // Each load is double the last. There are few throughputs, so that ties and zeros are common.
-type Hundreds = Int where 0 <= it <= 12
+type SuccessesInHundreds = Int where 0 <= it <= 12
 
-fn doubling(successes: [Hundreds]) -> List<Run> {
+fn doubling(successes: [SuccessesInHundreds]) -> List<Run> {
   List.filled_by(successes.size, i => collapsed(1 << i, 100.0 * F64(successes[i])))
 }
 
@@ -110,7 +106,7 @@ fn rise_of(runs: [Run], tolerance: F64) -> Int? {
 }
 
 test "a peak is measured exactly when the curve has none between the rise and the fall" (
-  successes: [Hundreds; 6],
+  successes: [SuccessesInHundreds; 6],
 ) {
   runs = doubling(successes)
   tolerance = each(0.05, 0.25)

@@ -5,9 +5,9 @@ import scaling {
   examine,
 }
 
-import ../src/samples { failing, hung, long_ramp, short_ramp, steady, using }
-
-fn within(response_seconds: F64) -> Options { Options { goal: Goal { response_seconds } } }
+import ../src/samples {
+  failing, hung, long_ramp, rising_ramp, short_ramp, steady, timed_apart, using, within,
+}
 
 fn allowing(response_seconds: F64, failed_share: F64) -> Options {
   Options { goal: Goal { response_seconds, failed_share } }
@@ -26,10 +26,6 @@ fn bound(clients: Int, resource: Str) -> ExtrapolatedBound {
 // The printed report's last section.
 fn ending(runs: [Run], options: Options) -> Text {
   "{examine(runs, options)}".split_text("\n\n").last() else panic("every report has one")
-}
-
-fn base() -> List<Run> {
-  [steady(1, 100.0), steady(8, 700.0), steady(16, 1230.0), steady(32, 1975.0)]
 }
 
 test "by default there's no goal, and no answer" {
@@ -100,18 +96,12 @@ test "repeats are judged together and each by itself, and the answer needs no cu
   expect answer(runs, Options { ..within(0.014), tolerance: 0.5 })
     == :between(8, miss(16, [:too_slow]), 9)
 
-  apart = Run {
-    ..failing(steady(10, 1000.0), 500.0),
-    response_seconds: 0.018,
-    failure_seconds: 0.002,
-  }
-
-  expect answer([steady(10, 1000.0), apart], within(0.014))
+  expect answer([steady(10, 1000.0), timed_apart()], within(0.014))
     == :none_met(miss(10, [:too_slow, :too_many_failed]))
 }
 
 test "a stalled repeat is too slow, though its level isn't, so there's no estimate" {
-  runs = base() + [steady(32, 0.5)]
+  runs = rising_ramp() + [steady(32, 0.5)]
   expect examine(runs).levels[3].response_seconds == 0.0323968615540
   expect answer(runs, within(0.05)) == :between(16, miss(32, [:too_slow]), none)
 }
@@ -119,15 +109,17 @@ test "a stalled repeat is too slow, though its level isn't, so there's no estima
 test "a repeat in which everything timed out misses just for its failures" {
   response_seconds = each(F64.nan(), 64.0)
   dead = Run { ..failing(steady(32, 0.5), 0.5), response_seconds, failure_seconds: 64.0 }
-  expect answer(base() + [dead], within(0.05)) == :between(16, miss(32, [:too_many_failed]), none)
+  expect answer(rising_ramp() + [dead], within(0.05))
+    == :between(16, miss(32, [:too_many_failed]), none)
 }
 
 test "a repeat has to miss by more than the tolerance" {
-  expect answer(base() + [steady(32, 625.0)], within(0.05)) == :all_met(32, none)
-  expect answer(base() + [steady(32, 609.0)], within(0.05))
+  expect answer(rising_ramp() + [steady(32, 625.0)], within(0.05)) == :all_met(32, none)
+  expect answer(rising_ramp() + [steady(32, 609.0)], within(0.05))
     == :between(16, miss(32, [:too_slow]), none)
-  expect answer(base() + [failing(steady(32, 1000.0), 10.4)], within(0.05)) == :all_met(32, none)
-  expect answer(base() + [failing(steady(32, 1000.0), 10.6)], within(0.05))
+  expect answer(rising_ramp() + [failing(steady(32, 1000.0), 10.4)], within(0.05))
+    == :all_met(32, none)
+  expect answer(rising_ramp() + [failing(steady(32, 1000.0), 10.6)], within(0.05))
     == :between(16, miss(32, [:too_many_failed]), none)
 }
 
@@ -137,10 +129,10 @@ test "if the level is too slow as well, the estimate comes from the level's time
 }
 
 test "a hang misses the goal, even beside a good repeat" {
-  level = examine(base() + [hung(32)]).levels[3]
+  level = examine(rising_ramp() + [hung(32)]).levels[3]
   expect level.response_seconds == 0.0162025316456 and level.failed_share == 0.0
-  expect answer(base() + [hung(32)], within(0.05)) == :between(16, miss(32, [:hang]), none)
-  expect answer(base() + [hung(64)], within(0.05)) == :between(32, miss(64, [:hang]), none)
+  expect answer(rising_ramp() + [hung(32)], within(0.05)) == :between(16, miss(32, [:hang]), none)
+  expect answer(rising_ramp() + [hung(64)], within(0.05)) == :between(32, miss(64, [:hang]), none)
 }
 
 test "every reason is printed, and the answer follows even a decline" {
@@ -157,7 +149,7 @@ test "only the lightest miss counts" {
 }
 
 test "an excluded run misses no goal" {
-  var runs = base()
+  var runs = rising_ramp()
   runs[1] = each(Run { ..runs[1], response_seconds: 0.04 }, Run { ..hung(8), in_progress: 0.0 })
   expect answer(runs, within(0.02)) == :all_met(32, none)
 }

@@ -2,15 +2,13 @@
 
 import scaling { Goal, Measured, Mismatch, Options, Report, Run, examine }
 
-import ../src/samples { failing, hung, pausing, steady, using }
-
-fn base() -> List<Run> {
-  [steady(1, 100.0), steady(8, 700.0), steady(16, 1230.0), steady(32, 1975.0)]
+import ../src/samples {
+  failing, hung, pausing, rising_ramp, steady, steady_with_pause, using, within,
 }
 
 fn expect_collapse_at_64(report: Report) {
   expect report.findings.all(finding => finding.verdict is :used(_))
-  :fitted(curve, _) = examine(base()).fit else panic("four rising loads get a curve")
+  :fitted(curve, _) = examine(rising_ramp()).fit else panic("four rising loads get a curve")
   expect report.fit
     == :fitted(curve, :measured(Measured { clients: 32, useful_throughput: 1975.0, fall: 64 }))
 }
@@ -21,13 +19,14 @@ fn expect_doubts_of_a_hang(report: Report) {
 }
 
 test "a hang is a collapse, and is suspect" {
-  report = examine(base() + [Run { ..hung(64), response_seconds: each(0.0, F64.nan(), -1.0) }])
+  report =
+    examine(rising_ramp() + [Run { ..hung(64), response_seconds: each(0.0, F64.nan(), -1.0) }])
   expect_collapse_at_64(report)
   expect_doubts_of_a_hang(report)
 }
 
 test "a pool that's full in a hang is the limit, and has no demand" {
-  report = examine(base() + [Run { ..using(hung(64), [("pool", 1.0)]), in_progress: 64.0 }])
+  report = examine(rising_ramp() + [Run { ..using(hung(64), [("pool", 1.0)]), in_progress: 64.0 }])
   expect_collapse_at_64(report)
   expect_doubts_of_a_hang(report)
   expect report.bottleneck is :saturated(limit, [])
@@ -39,7 +38,7 @@ test "a pool that's full in a hang is the limit, and has no demand" {
 }
 
 test "all of a hang's clients are waiting" {
-  report = examine(base() + [Run { ..using(hung(64), [("pool", 1.0)]), in_progress: 0.0 }])
+  report = examine(rising_ramp() + [Run { ..using(hung(64), [("pool", 1.0)]), in_progress: 0.0 }])
   expect report.findings[4].verdict
     == :excluded([:in_progress_mismatch(Mismatch { reported: 0.0, implied: 64.0 })])
   expect report.findings[4].verdict is :excluded([reason])
@@ -51,7 +50,7 @@ test "all of a hang's clients are waiting" {
 
 test "a hang isn't excluded for its pause" {
   hang = Run { ..hung(64), response_seconds: F64.nan(), pause_seconds: each(F64.nan(), -1.0) }
-  expect examine(base() + [hang], Options { goal: Goal { response_seconds: 0.05 } }).headline()
+  expect examine(rising_ramp() + [hang], within(0.05)).headline()
     == "runs: 5 used, 0 excluded; peak: 1975/s at a load of 32; capacity: 32 clients; limit: not found"
 }
 
@@ -62,7 +61,7 @@ test "if only hangs are used, the report has no pause" {
 }
 
 test "a time that covers no requests is ignored" {
-  healthy = base().map(run => Run { ..run, failure_seconds: F64.nan() })
+  healthy = rising_ramp().map(run => Run { ..run, failure_seconds: F64.nan() })
   dead = Run { ..failing(steady(64, 5000.0), 5000.0), response_seconds: F64.nan() }
   expect_collapse_at_64(examine(healthy + [Run { ..dead, failure_seconds: 0.0128 }]))
 
@@ -72,9 +71,7 @@ test "a time that covers no requests is ignored" {
 }
 
 // Every client pauses for a second, so a run with another pause would be excluded.
-fn paced(clients: Int, rate: F64) -> Run {
-  Run { ..steady(clients, rate), response_seconds: F64(clients) / rate - 1.0, pause_seconds: 1.0 }
-}
+fn paced(clients: Int, rate: F64) -> Run { steady_with_pause(clients, rate, 1.0) }
 
 type Heavier = Int where it > 32
 
@@ -140,7 +137,7 @@ test "a hang's pause changes nothing" (steps: List<Hundredths>, step: Hundredths
 
 test "the mean of no requests changes nothing" (drawn: F64, has_failed: [Bool; 4]) {
   nothing = each(drawn, F64.nan(), F64.infinity(), -1.0)
-  runs = base()
+  runs = rising_ramp()
   plain = List.filled_by(4, i => {
     failing(runs[i], if has_failed[i] { runs[i].requests_per_second } else { 0.0 })
   })

@@ -2,9 +2,9 @@
 
 import scaling { Goal, Options, Run, examine }
 
-import ../src/samples { failing, hung, lawful, short_ramp, steady, using }
-
-fn within(response_seconds: F64) -> Options { Options { goal: Goal { response_seconds } } }
+import ../src/samples {
+  failing, hung, lawful, plateau, rising_ramp, short_ramp, steady, steep_fall, using, within,
+}
 
 fn headline(runs: [Run], options: Options = Options {}) -> Text {
   examine(runs, options).headline()
@@ -43,7 +43,7 @@ test "with a goal, it has the capacity, which is the estimate if there's one" {
 }
 
 test "with no estimate, the capacity is the load up to which the goal was met" {
-  runs = [steady(1, 100.0), steady(8, 700.0), steady(16, 1230.0), steady(32, 1975.0), hung(64)]
+  runs = rising_ramp() + [hung(64)]
   expect headline(runs, within(0.05))
     == "runs: 5 used, 0 excluded; peak: 1975/s at a load of 32; capacity: 32 clients; limit: not found"
 }
@@ -60,15 +60,7 @@ test "there's no capacity if none met, and no limit if nothing is saturated" {
 }
 
 test "an unconfirmed peak is doubtful, and just once if it also overshoots" {
-  runs = [
-    steady(1, 71.4),
-    steady(2, 89.7),
-    steady(4, 98.4),
-    steady(8, 100.0),
-    steady(16, 100.0),
-    using(steady(32, 100.0), [("db", 1.0)]),
-  ]
-
+  runs = plateau()
   expect headline(runs, Options { ..within(0.1), tolerance: each(0.05, 0.01) })
     == "runs: 6 used, 0 excluded; peak: 102/s at a load of 12.6 (doubtful); capacity: 10 clients; limit: db"
 }
@@ -137,7 +129,7 @@ test "a measured peak has the same form, and every digit of its load" {
 }
 
 test "a fall that's too steep for a curve leaves the peak unknown" {
-  expect part("peak", [steady(100, 1000.0), steady(200, 400.0), steady(400, 150.0)]) == "unknown"
+  expect part("peak", steep_fall()) == "unknown"
 }
 
 test "the limit is just the limiting resource, and not one that was passed over" {

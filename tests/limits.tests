@@ -2,7 +2,7 @@
 
 import scaling { Goal, Options, Run, examine }
 
-import ../src/samples { failing, hung, steady, steady_with_pause, using }
+import ../src/samples { failing, hung, steady, steady_with_pause, using, within }
 
 test "a test that starts in saturation can get a peak that its pause rules out" {
   runs = [(200, 100.0), (400, 99.0), (800, 98.0)].map(
@@ -14,7 +14,7 @@ test "a test that starts in saturation can get a peak that its pause rules out" 
 
 test "a bound leaves out the clients that wait for failures" {
   run = Run { ..failing(steady(32, 100.0), 1.0), response_seconds: 0.02, failure_seconds: 30.0 }
-  report = examine([using(run, [("db", 0.1)])], Options { goal: Goal { response_seconds: 0.05 } })
+  report = examine([using(run, [("db", 0.1)])], within(0.05))
   expect report.headline()
     == "runs: 1 used, 0 excluded; peak: unknown; capacity: 49 clients (extrapolation); limit: not found"
 }
@@ -28,7 +28,7 @@ test "a long pause leaves the response time all but unchecked" {
     }
   )
 
-  report = examine(runs, Options { goal: Goal { response_seconds: 0.25 } })
+  report = examine(runs, within(0.25))
   expect report.findings.all(finding => finding.verdict == :used([]))
   expect report.headline().contains("; capacity: {capacity}; ")
 }

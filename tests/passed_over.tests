@@ -101,20 +101,21 @@ test "an excluded run and failed requests pass nothing over" {
   expect report.bottleneck is :saturated(_, []) and report.passed_over == []
 }
 
-// These few values often tie, and often saturate. A resource may go unmeasured at a load.
-type Hundreds = Int where 0 <= it <= 6
-type Step = Int where 0 <= it <= 3
-data Sample { rate: Hundreds, steps: [Step?; 3] }
+// These few values often tie, and often saturate. A resource may go unmeasured at a load. A rate
+// is in hundreds, and zero is a hang.
+type RateOrHang = Int where 0 <= it <= 6
+type PercentIndex = Int where 0 <= it <= 3
+data BusyReadings { rate: RateOrHang, steps: [PercentIndex?; 3] }
 
 const resources: List<Text> = ["ssd", "cpu", "pool"]
 
-fn Sample.percent(self, resource: Str) -> Int? {
+fn BusyReadings.percent(self, resource: Str) -> Int? {
   at = try resources.find_where(name => name == resource)
   [50, 90, 95, 100][try @steps[at]]
 }
 
 // The load is the sample's position, from 1.
-fn runs_of(samples: [Sample]) -> List<Run> {
+fn runs_of(samples: [BusyReadings]) -> List<Run> {
   List.filled_by(samples.size, i => {
     sample = samples[i]
     run = if sample.rate == 0 { hung(i + 1) } else { steady(i + 1, 100.0 * F64(sample.rate)) }
@@ -122,7 +123,9 @@ fn runs_of(samples: [Sample]) -> List<Run> {
   })
 }
 
-test "no resource that's named as a limit allows less than was delivered" (samples: [Sample; 5]) {
+test "no resource that's named as a limit allows less than was delivered" (
+  samples: [BusyReadings; 5],
+) {
   tolerance = each(0.05, 0.3)
   runs = runs_of(samples)
   :saturated(busiest, others) = examine(runs, Options { tolerance }).bottleneck else return
@@ -142,12 +145,12 @@ fn seen(reading: Reading) -> Seen {
 }
 
 // A ceiling is the rate over the utilization, so whole numbers can say whether it was exceeded.
-fn Seen.is_outdone(self, samples: [Sample], tolerance_percent: Int) -> Bool {
+fn Seen.is_outdone(self, samples: [BusyReadings], tolerance_percent: Int) -> Bool {
   rate = samples[@clients - 1].rate
   samples[@clients..].any(heavier => heavier.rate * @percent > (100 + tolerance_percent) * rate)
 }
 
-test "the limit and the list are those that a plain search gives" (samples: [Sample; 5]) {
+test "the limit and the list are those that a plain search gives" (samples: [BusyReadings; 5]) {
   tolerance_percent = each(7, 31)  // No sample is on the very edge of these.
   report = examine(runs_of(samples), Options { tolerance: F64(tolerance_percent) / 100.0 })
 

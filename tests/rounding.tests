@@ -51,19 +51,19 @@ test "a rate limiter's best load is the lightest that reaches its limit" {
 }
 
 // These few readings often tie, and often average 90%. Whole numbers say what's right.
-type Doublings = Int where 0 <= it <= 2
-type Step = Int where 0 <= it <= 4
-data Sample { doublings: Doublings, successes: Step, failures: u16, cpu: Step, disk: Step }
+type FewDoublings = Int where 0 <= it <= 2
+type Notch = Int where 0 <= it <= 4
+data NearTie { doublings: FewDoublings, successes: Notch, failures: u16, cpu: Notch, disk: Notch }
 
-fn Sample.clients(self) -> Int { 1 << @doublings }
+fn NearTie.clients(self) -> Int { 1 << @doublings }
 
-fn Sample.successes_in_tenths(self) -> Int { 9997 + @successes }
+fn NearTie.successes_in_tenths(self) -> Int { 9997 + @successes }
 
-fn Sample.percent(self, resource: Str) -> Int {
+fn NearTie.percent(self, resource: Str) -> Int {
   82 + 4 * if resource == "cpu" { @cpu } else { @disk }
 }
 
-fn Sample.run(self) -> Run {
+fn NearTie.run(self) -> Run {
   requests = F64(@successes_in_tenths() + @failures) / 10.0
   using(failing(steady(@clients(), requests), F64(@failures) / 10.0), [
     ("disk", F64(@percent("disk")) / 100.0),
@@ -72,13 +72,13 @@ fn Sample.run(self) -> Run {
 }
 
 // Equal fractions give the same float, since there's only the one division.
-fn mean_at(clients: Int, samples: [Sample], reading: fn(Sample) -> Int) -> F64? {
+fn mean_at(clients: Int, samples: [NearTie], reading: fn(NearTie) -> Int) -> F64? {
   repeats = samples.filter(sample => sample.clients() == clients)
   if repeats.is_empty() { return none }
   F64(repeats.sum(sample => reading(sample))) / F64(repeats.size)
 }
 
-test "the bottleneck is the one that exact arithmetic gives" (samples: List<Sample>) {
+test "the bottleneck is the one that exact arithmetic gives" (samples: List<NearTie>) {
   // These are in the order that settles a tie.
   var means = List<(Int, Text, F64)>()
   for clients in [1, 2, 4] {
@@ -102,7 +102,7 @@ test "the bottleneck is the one that exact arithmetic gives" (samples: List<Samp
   }
 }
 
-test "the best load is the one that exact arithmetic gives" (samples: List<Sample>) {
+test "the best load is the one that exact arithmetic gives" (samples: List<NearTie>) {
   best = [1, 2, 4].max_by(
     clients => mean_at(clients, samples, sample => sample.successes_in_tenths()) else 0.0
   )
