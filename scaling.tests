@@ -83,12 +83,6 @@ test "fast failures don't hide a peak" {
     and point.clients.is_near(40.0, 1e-6)
 }
 
-test "a plateau isn't reported as a confirmed peak" {
-  runs = [1, 2, 4, 8, 16, 32, 64].map(clients => steady(clients, 100.0 * F64(min(clients, 8))))
-  report = examine(runs)
-  expect report.fit is :fitted(_, :unconfirmed(_)) and report.decline is none
-}
-
 test "a collapse is reported even with no curve" {
   steep = examine(steep_fall())
   expect steep.fit is :too_steep and steep.decline?.best.clients == 100

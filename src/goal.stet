@@ -7,8 +7,7 @@ import ./levels { Level, hangs_are_marked }
 import ./rounding { rounded, rounded_down }
 import ./rules {
   are_levels_of, only_a_bound_goes_beyond, stops_short_of_each_miss, are_reasons_of,
-  are_well_formed, is_answer_of, is_bound_of, is_estimate_of, misses, reaches, run_misses_for,
-  some_run_misses_for,
+  are_well_formed, is_answer_of, is_bound_of, is_estimate_of, misses, reaches, some_run_misses_for,
 }
 import ./run { Run }
 

@@ -2,7 +2,7 @@
 
 import scaling { Cap, Options, Run, examine }
 
-import ../src/samples { hung, lawful, long_ramp, plateau, short_ramp, steady, using }
+import ../src/samples { hung, lawful, plateau, short_ramp, steady, using }
 
 test "a peak that the database doesn't allow overshoots, though nothing is saturated" {
   report = examine(short_ramp())

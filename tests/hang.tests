@@ -1,6 +1,6 @@
 // Tries runs in which nothing finished, and times that are the mean of no requests.
 
-import scaling { Goal, Measured, Mismatch, Options, Report, Run, examine }
+import scaling { Measured, Mismatch, Report, Run, examine }
 
 import ../src/samples {
   failing, hung, pausing, rising_ramp, steady, steady_with_pause, using, within,

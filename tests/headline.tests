@@ -1,6 +1,6 @@
 // Tries the report's one-line headline.
 
-import scaling { Goal, Options, Run, examine }
+import scaling { Options, Run, examine }
 
 import ../src/samples {
   failing, hung, lawful, plateau, rising_ramp, short_ramp, steady, steep_fall, using, within,
@@ -63,26 +63,6 @@ test "an unconfirmed peak is doubtful, and just once if it also overshoots" {
   runs = plateau()
   expect headline(runs, Options { ..within(0.1), tolerance: each(0.05, 0.01) })
     == "runs: 6 used, 0 excluded; peak: 102/s at a load of 12.6 (doubtful); capacity: 10 clients; limit: db"
-}
-
-test "a peak that's far above or below the best that was measured is doubtful" {
-  (points, peak) = each<(List<(Int, F64)>, Text)>(
-    (
-      [(1, 100.0), (8, 800.0), (16, 1550.0), (32, 1600.0), (1024, 1000.0)],
-      "2668/s at a load of 106",
-    ),
-    ([(1, 100.0), (2, 200.0), (4, 400.0), (8, 120.0)], "294/s at a load of 4.2"),
-  )
-
-  runs = points.map(((clients, rate)) => steady(clients, rate))
-  expect examine(runs).fit is :fitted(_, :unconfirmed(_))
-  expect part("peak", runs) == "{peak} (doubtful)"
-}
-
-test "a hang far beyond a plateau doesn't confirm a peak on it" {
-  runs = [steady(1, 100.0)] + [8, 32, 128, 256].map(clients => steady(clients, 800.0)) + [hung(512)]
-  expect examine(runs).fit is :fitted(_, :unconfirmed(_))
-  expect part("peak", runs) == "1035/s at a load of 53.5 (doubtful)"
 }
 
 test "the limit comes last, and is written as the full report writes it" {

@@ -1,6 +1,6 @@
 // Shows the limits that README.md gives. These answers can mislead, and they're what the rules say.
 
-import scaling { Goal, Options, Run, examine }
+import scaling { Run, examine }
 
 import ../src/samples { failing, hung, steady, steady_with_pause, using, within }
 

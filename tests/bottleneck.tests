@@ -1,5 +1,5 @@
-// Tries resources that read as saturated, though the service went on to deliver more than they
-// seemed to allow.
+// Tries which resource is named as the limit, above all when one reads as saturated, though the
+// service went on to deliver more than it seemed to allow.
 
 import scaling { Options, Reading, Run, examine }
 
@@ -99,6 +99,18 @@ test "an excluded run and failed requests pass nothing over" {
   heavier = each(Run { ..steady(16, 5000.0), clients: 32 }, failing(steady(16, 5000.0), 4000.0))
   report = examine([using(steady(8, 900.0), [("db", 0.9)]), heavier])
   expect report.bottleneck is :saturated(_, []) and report.passed_over == []
+}
+
+test "of equally busy resources, the one at the lighter load is named, and then the first by name" {
+  busy = each(0.5, 0.95)
+  report = examine([
+    using(steady(16, 105.0), [("bus", busy)]),
+    using(steady(8, 100.0), [("pool", busy), ("cpu", busy), ("disk", busy)]),
+  ])
+
+  expect report.bottleneck is :saturated(named, _) | :unsaturated(named)
+    and named.clients == 8
+    and named.demand.resource == "cpu"
 }
 
 // These few values often tie, and often saturate. A resource may go unmeasured at a load. A rate

@@ -1,6 +1,6 @@
 // Tries estimates and bounds that reach the load of a run that was excluded.
 
-import scaling { Goal, Options, Report, Run, examine }
+import scaling { Report, Run, examine }
 
 import ../src/samples { failing, hung, steady, using, within }
 
