@@ -102,6 +102,7 @@ pub fn levels_of(runs: [Run]) -> List<Level> {
   var loads = runs.map(run => run.clients)
   loads.sort()
   loads.dedup()
+  prove every run in runs { loads.has(run.clients) }
 
   // These are the two halves of being well formed, and spare the prover a long search.
   prove every i in 0..loads.size {
