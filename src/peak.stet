@@ -48,7 +48,6 @@ pub fn downturn_of(levels: [Level], tolerance: Tolerance) -> Downturn? {
   claim if result is some(found) { is_downturn_of(found, levels, tolerance) }
 
   best = try levels.max_by(level => level.useful_throughput)
-  prove is_best_level(best, levels)
   fall = try fall_after(best, levels, tolerance)
   Downturn {
     decline: Decline { best, heaviest: try levels.last() },

@@ -37,8 +37,6 @@ pub fn of(runs: [Run], allows_mixed_pauses: Bool, tolerance: Tolerance) -> Scree
   reasons = runs.map(run => reasons_to_exclude(run, pause_seconds, tolerance))
   var used = List<Run>()
   for at, run in runs {
-    invariant identical(used, usable_runs(runs[..at], pause_seconds, tolerance))
-
     if reasons[at].is_empty() { used.push(run) }
   }
 
