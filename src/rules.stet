@@ -3,8 +3,8 @@
 //
 // `opaque` changes no meaning. It keeps the prover out of a large term until it has to look inside.
 
-part rules/runs, rules/pauses, rules/levels, rules/bottleneck, rules/peak, rules/cap, rules/goal
-part rules/verdicts, rules/report
+part rules/runs, rules/pauses, rules/verdicts, rules/levels, rules/bottleneck, rules/peak
+part rules/cap, rules/goal, rules/report
 
 import ../scaling { Options, Report }
 import ./audit { Field, Inconsistency, Mismatch }
