@@ -232,7 +232,13 @@ pub fn examine(runs: [Run], options: Options = Options {}) -> Report {
   )
 
   Report {
-    findings: screened.findings(runs, curve, tolerance),
+    findings: screening.findings(
+      runs,
+      take screened.reasons,
+      screened.pause_seconds,
+      curve,
+      tolerance,
+    ),
     pause_seconds: screened.pause_seconds,
     levels,
     bottleneck,

@@ -54,21 +54,36 @@ fn reasons_to_exclude(run: Run, pause_seconds: F64?, tolerance: Tolerance) -> Li
   found
 }
 
-// Returns a finding for each of the runs that were screened.
-pub fn Screening.findings(self, runs: [Run], curve: Curve?, tolerance: Tolerance) -> List<Finding> {
-  proved require are_reasons_for_each(@reasons, runs, @pause_seconds, tolerance)
+// Returns a finding for each run, given its reasons to be excluded at the report's pause.
+pub fn findings(
+  runs: [Run],
+  take reasons: List<List<Inconsistency>>,
+  _pause_seconds: F64?,
+  curve: Curve?,
+  tolerance: Tolerance,
+) -> List<Finding> {
+  proved require are_reasons_for_each(reasons, runs, _pause_seconds, tolerance)
 
   claim accounts_for_each(result, runs)
-  claim uses_just_the_usable(result, @pause_seconds, tolerance)
+  claim uses_just_the_usable(result, _pause_seconds, tolerance)
   claim uses_each_sound_hang(result, tolerance)
-  claim gives_only_true_reasons(result, @pause_seconds, tolerance)
-  claim every run in usable_runs(runs, @pause_seconds, tolerance) {
+  claim gives_only_true_reasons(result, _pause_seconds, tolerance)
+  claim every run in usable_runs(runs, _pause_seconds, tolerance) {
     uses_a_run_at(run.clients, result)
   }
 
-  List.filled_by(runs.size, at => {
+  var found = List<Finding>()
+  found.reserve(runs.size)
+  for at, against in take reasons {
     run = runs[at]
-    if not @reasons[at].is_empty() { return Finding { run, verdict: :excluded(@reasons[at]) } }
-    Finding { run, verdict: :used(doubts.about(run, curve, tolerance)) }
-  })
+    verdict: Verdict = if against.is_empty() {
+      :used(doubts.about(run, curve, tolerance))
+    } else {
+      :excluded(against)
+    }
+
+    found.push(Finding { run, verdict })
+  }
+
+  found
 }
